@@ -1,0 +1,53 @@
+// The rules that an owner writes, and what makes one valid.
+
+part of synonyms
+
+// A run of tokens. Tokens are compared exactly, so fold case and stem before you pass them in.
+pub type Phrase = List<Text>
+
+// Says that a query which has any phrase in `from` may be read with any phrase in `to` in its
+// place. The weight is what that reading is worth, above 0 and at most 1.
+pub data Rule { from: List<Phrase>, to: List<Phrase>, weight: F64 = 1.0 }
+
+pub type Problem = no_phrases | empty_phrase | weight_out_of_range
+
+Problem is Shown {
+  fn text(self) -> Text {
+    match self {
+      :no_phrases => "each side needs at least one phrase"
+      :empty_phrase => "each phrase needs at least one word"
+      :weight_out_of_range => "the weight has to be above 0 and at most 1"
+    }
+  }
+}
+
+// Splits text at ASCII whitespace, for callers that have no tokenizer of their own.
+pub fn words(text: Str) -> Phrase { text.words().map(word => copy word) }
+
+// A search for `from` also finds each of `to`, but not the other way around. Each phrase is split
+// by `words`.
+pub fn Rule.one_way(from: Str, to: [Str], weight: F64 = 1.0) -> Rule {
+  Rule { from: [words(from)], to: to.map(words), weight }
+}
+
+// A search for any of the phrases also finds all the others. Each phrase is split by `words`.
+pub fn Rule.two_way(phrases: [Str], weight: F64 = 1.0) -> Rule {
+  group = phrases.map(words)
+  Rule { from: group, to: group, weight }
+}
+
+// Returns why the rule can't be used, or none if it can.
+pub fn Rule.problem(self) -> Problem? {
+  if @from.is_empty() or @to.is_empty() { return :no_phrases }
+
+  // An empty phrase would insert words anywhere in a query, or let a match skip some of its words.
+  if @from.any(phrase => phrase.is_empty()) or @to.any(phrase => phrase.is_empty()) {
+    return :empty_phrase
+  }
+
+  // Above 1, a substitute would beat the original. A weight of 0 could mean either "never match"
+  // or "match, but rank last".
+  if not 0.0 < @weight <= 1.0 { return :weight_out_of_range }
+
+  none
+}
