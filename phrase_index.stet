@@ -1,0 +1,30 @@
+// Finds which of many phrases begin at a position in a sequence of words.
+
+pub type PhraseIndex {
+  ids: Map<List<Text>, List<Size>> = Map(),
+
+  // The sizes of the phrases that begin with each word. Most words begin none, and cost one lookup.
+  sizes: Map<Text, List<Size>> = Map(),
+}
+
+pub fn PhraseIndex.new() -> PhraseIndex { PhraseIndex {} }
+
+// Files an id under a phrase, which may have others too.
+pub fn PhraseIndex.add(edit self, phrase: [Text], id: Size) {
+  require not phrase.is_empty()
+
+  @ids.get_or_insert(phrase, []).push(id)
+  @sizes.get_or_insert(phrase[0], []).push_unique(phrase.size)
+}
+
+// Returns the ids that are filed under exactly this phrase, in the order they were added.
+pub fn PhraseIndex.get(self, phrase: [Text]) -> [Size] {
+  if @ids.get(phrase) is some(ids) { ids } else { [] }
+}
+
+// Returns the size of each filed phrase that `words` starts with.
+pub fn PhraseIndex.prefix_sizes(self, words: [Text]) -> List<Size> {
+  first = words.first() else return []
+  sizes = @sizes.get(first) else return []
+  sizes.filter(size => size <= words.size and @ids.has(words[..size]))
+}
