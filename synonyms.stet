@@ -2,4 +2,6 @@
 
 pub module
 
-part rules
+import ./phrase_index { PhraseIndex }
+
+part rules, thesaurus, graph

@@ -1,0 +1,40 @@
+// The graph of a query's readings. Node i is the position before the query's word i, so a reading
+// is a path from node 0 to node `query.size`.
+
+part of synonyms
+
+// What a reading is worth. The original wording scores 1.
+pub type Score = F64 where 0.0 <= it <= 1.0
+
+// One way to say `query[from..to]`. An edge holds a whole phrase, with no nodes inside it, so a
+// path has nowhere to cross from the middle of one synonym into another.
+pub type Edge {
+  pub readonly from: Size,
+  pub readonly to: Size,
+  pub readonly words: Phrase,
+  pub readonly weight: Score,
+  rule: Size?,
+}
+
+// Returns the positions, in the thesaurus's list, of the rules that led to these words.
+pub fn Edge.rules(self) -> List<Size> {
+  if @rule is some(rule) { [rule] } else { [] }
+}
+
+// Whether this is the query's own word, and not a substitute.
+pub fn Edge.is_original(self) -> Bool { @rule is none }
+
+// The edges that leave one node.
+type Node { edges: List<Edge> }
+
+pub type Graph { pub readonly query: Phrase, nodes: List<Node> }
+
+// Returns the edges that leave a node. The first is the query's own word, and the last node has
+// none.
+pub fn Graph.edges_from(self, node: Int) -> [Edge] {
+  require 0 <= node <= @query.size
+
+  if node == @query.size { [] } else { @nodes[node].edges }
+}
+
+pub fn Graph.edge_count(self) -> Int { @nodes.sum(node => node.edges.size) }
