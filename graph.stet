@@ -3,9 +3,6 @@
 
 part of synonyms
 
-// What a reading is worth. The original wording scores 1.
-pub type Score = F64 where 0.0 <= it <= 1.0
-
 // One way to say `query[from..to]`. An edge holds a whole phrase, with no nodes inside it, so a
 // path has nowhere to cross from the middle of one synonym into another.
 pub type Edge {
@@ -13,16 +10,17 @@ pub type Edge {
   pub readonly to: Size,
   pub readonly words: Phrase,
   pub readonly weight: Score,
-  rule: Size?,
+  chain: Frozen<Chain>?,
 }
 
-// Returns the positions, in the thesaurus's list, of the rules that led to these words.
+// Returns the positions, in the thesaurus's list, of the rules that led to these words, in the
+// order they were followed.
 pub fn Edge.rules(self) -> List<Size> {
-  if @rule is some(rule) { [rule] } else { [] }
+  if @chain is some(chain) { chain.rules() } else { [] }
 }
 
 // Whether this is the query's own word, and not a substitute.
-pub fn Edge.is_original(self) -> Bool { @rule is none }
+pub fn Edge.is_original(self) -> Bool { @chain is none }
 
 // The edges that leave one node.
 type Node { edges: List<Edge> }

@@ -5,6 +5,9 @@ part of synonyms
 // A run of tokens. Tokens are compared exactly, so fold case and stem before you pass them in.
 pub type Phrase = List<Text>
 
+// What a reading is worth. The original wording scores 1.
+pub type Score = F64 where 0.0 <= it <= 1.0
+
 // Says that a query which has any phrase in `from` may be read with any phrase in `to` in its
 // place. The weight is what that reading is worth, above 0 and at most 1.
 pub data Rule { from: List<Phrase>, to: List<Phrase>, weight: F64 = 1.0 }

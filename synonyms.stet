@@ -4,4 +4,4 @@ pub module
 
 import ./phrase_index { PhraseIndex }
 
-part rules, thesaurus, graph
+part rules, chains, thesaurus, graph

@@ -2,9 +2,14 @@
 
 part of synonyms
 
+// Says whether a substitute may have substitutes of its own. Given couch → sofa and sofa → settee,
+// couch finds settee only if the rules are `chained`.
+pub type Chaining = chained | direct
+
 // Build one once, and use it for any number of queries.
 pub type Thesaurus {
   pub readonly rules: List<Rule>,
+  pub readonly chaining: Chaining,
 
   // Each rule's position, under each phrase of its `from`. Its `to` isn't filed, so nothing can
   // follow the rule backward.
@@ -18,21 +23,22 @@ InvalidRule is Shown {
   fn text(self) -> Text { "synonym rule {@rule} is invalid: {@problem}" }
 }
 
-pub fn Thesaurus.new(take rules: List<Rule>) -> Thesaurus fails InvalidRule {
+pub fn Thesaurus.new(take rules: List<Rule>, chaining: Chaining = :chained) -> Thesaurus
+    fails InvalidRule {
   var triggers = PhraseIndex.new()
   for id, rule in rules {
     if rule.problem() is some(problem) { fail InvalidRule { rule: id, problem } }
     for phrase in rule.from { triggers.add(phrase, id) }
   }
 
-  Thesaurus { rules, triggers }
+  Thesaurus { rules, chaining, triggers }
 }
 
 // Returns the graph of all the query's readings. It doesn't borrow the thesaurus or the query.
 pub fn Thesaurus.expand(self, query: [Text]) -> Graph {
   var nodes = List<Node>()
   for from, word in query {
-    var edges: List<Edge> = [Edge { from, to: from + 1, words: [word], weight: 1.0, rule: none }]
+    var edges: List<Edge> = [Edge { from, to: from + 1, words: [word], weight: 1.0, chain: none }]
     for size in @triggers.prefix_sizes(query[from..]) {
       edges.append(@substitutes(query, from, from + size))
     }
@@ -44,16 +50,34 @@ pub fn Thesaurus.expand(self, query: [Text]) -> Graph {
 }
 
 // Returns one edge for each other phrase that can stand for `query[from..to]`, best first.
+//
+// This is Dijkstra's search. A chain never gains weight as it grows, so the first one to reach a
+// phrase or a rule is the best, and each rule is followed only once. That's what ends a circle.
 fn Thesaurus.substitutes(self, query: [Text], from: Size, to: Size) -> List<Edge> {
-  var edges = List<Edge>(), seen = Set<Phrase>()
+  var edges = List<Edge>(), seen = Set<Phrase>(), agenda = Agenda {}
   seen.add(query[from..to])
-  for id in @triggers.get(query[from..to]).sorted_by(id => -@rules[id].weight) {
-    for phrase in @rules[id].to {
-      if seen.add(phrase) {
-        edges.push(Edge { from, to, words: phrase, weight: @rules[id].weight, rule: id })
-      }
+  @follow_rules(query[from..to], none, edit agenda)
+  while agenda.chains.pop(Chain.beats) is some(best) {
+    chain = Frozen.of(best)
+    for phrase in @rules[chain.rule].to {
+      if not seen.add(phrase) { continue }
+      edges.push(Edge { from, to, words: phrase, weight: chain.weight, chain })
+      if @chaining is :chained { @follow_rules(phrase, chain, edit agenda) }
     }
   }
 
   edges
+}
+
+// The chains whose phrases haven't been visited yet, and every rule that has been put in a chain.
+type Agenda { chains: Heap<Chain> = Heap(), used_rules: Set<Size> = Set() }
+
+// Extends `previous`, which led to `phrase`, by each unused rule for that phrase. A rule has to be
+// for all of the phrase, since rewriting a piece would splice two synonyms together.
+fn Thesaurus.follow_rules(self, phrase: [Text], previous: Frozen<Chain>?, edit agenda: Agenda) {
+  for id in @triggers.get(phrase) {
+    if agenda.used_rules.add(id) {
+      agenda.chains.push(Chain.new(previous, id, @rules[id].weight), Chain.beats)
+    }
+  }
 }

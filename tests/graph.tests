@@ -1,4 +1,4 @@
-import synonyms { Graph, InvalidRule, Rule, Thesaurus, words }
+import synonyms { Chaining, Graph, InvalidRule, Rule, Thesaurus, words }
 
 // Lists each edge that isn't an original word, as "from-to words weight rules".
 fn substitutes(graph: Graph) -> List<Text> {
@@ -13,8 +13,8 @@ fn substitutes(graph: Graph) -> List<Text> {
   lines
 }
 
-fn expand(rules: [Rule], query: Str) -> List<Text> {
-  substitutes(Thesaurus.new(rules).expand(words(query)))
+fn expand(rules: [Rule], query: Str, chaining: Chaining = :chained) -> List<Text> {
+  substitutes(Thesaurus.new(rules, chaining).expand(words(query)))
 }
 
 test "the first bad rule is refused, by its position" {
@@ -67,4 +67,48 @@ test "a substitute that's given twice gets one edge, with the better weight" {
 test "3 to the power of 100 readings take 300 edges" {
   thesaurus = Thesaurus.new([Rule.two_way(["couch", "sofa", "sofa bed"])])
   expect thesaurus.expand(words("couch ".repeat(100))).edge_count() == 300
+}
+
+test "rules chain, and their weights multiply, unless the owner turns that off" {
+  rules = [Rule.one_way("sofa", ["settee"], 0.5), Rule.one_way("couch", ["sofa"], 0.5)]
+  expect expand(rules, "couch") == ["0-1 sofa 0.5 [1]", "0-1 settee 0.25 [1, 0]"]
+  expect expand(rules, "couch", :direct) == ["0-1 sofa 0.5 [1]"]
+}
+
+test "a chain doesn't go backward through a one-way rule" {
+  rules = [Rule.one_way("couch", ["furniture"]), Rule.one_way("table", ["furniture"])]
+  expect expand(rules, "couch") == ["0-1 furniture 1 [0]"]
+}
+
+test "a strong chain beats a weak rule, and a rule beats an equal chain" {
+  chain = [Rule.one_way("a", ["b"]), Rule.one_way("b", ["c"], 0.5)]
+  expect expand(chain + [Rule.one_way("a", ["c"], 0.25)], "a")[1] == "0-1 c 0.5 [0, 1]"
+  expect expand(chain + [Rule.one_way("a", ["c"], 0.5)], "a")[1] == "0-1 c 0.5 [2]"
+}
+
+test "a rule doesn't rewrite a piece of a substitute" {
+  rules = [Rule.one_way("couch", ["sofa bed"]), Rule.one_way("bed", ["cot"])]
+  expect expand(rules, "couch") == ["0-1 sofa bed 1 [0]"]
+}
+
+test "a rule doesn't join a substitute to the word beside it" {
+  rules = [Rule.one_way("couch", ["sofa"]), Rule.one_way("sofa bed", ["futon"])]
+  expect expand(rules, "couch bed") == ["0-1 sofa 1 [0]"]
+}
+
+test "circular rules finish, even at full weight" {
+  rules = [Rule.one_way("a", ["b"]), Rule.one_way("b", ["c"]), Rule.one_way("c", ["a", "b"])]
+  expect expand(rules, "a") == ["0-1 b 1 [0]", "0-1 c 1 [0, 1]"]
+}
+
+test "a rule whose answer contains its own phrase finishes" {
+  expect expand([Rule.one_way("bye", ["bye bye"])], "bye") == ["0-1 bye bye 1 [0]"]
+}
+
+test "a circle of 50,000 rules is followed all the way around" {
+  size = 50_000
+  rules = List.filled_by(size, n => Rule.one_way("w{n}", ["w{(n + 1) % size}"]))
+  graph = Thesaurus.new(rules).expand(["w0"])
+  expect graph.edge_count() == size
+  expect graph.edges_from(0)[size - 1].rules() == List.filled_by(size - 1, n => Size(n))
 }

@@ -1,0 +1,32 @@
+// The record of which rules led from a query's phrase to a substitute.
+
+part of synonyms
+
+// Rules that were followed one after another, ending with `rule`. Chains share their beginnings, so
+// a run of n rules takes n links and not n².
+type Chain { previous: Frozen<Chain>?, rule: Size, length: Size, weight: Score }
+
+fn Chain.new(take previous: Frozen<Chain>?, rule: Size, weight: Score) -> Chain {
+  if previous is some(before) {
+    Chain { rule, length: before.length + 1, weight: before.weight * weight, previous }
+  } else {
+    Chain { rule, length: 1, weight, previous: none }
+  }
+}
+
+// The heavier chain wins, then the shorter, and then the one whose last rule was listed first.
+fn Chain.beats(self, other: Chain) -> Bool {
+  if @weight != other.weight { return @weight > other.weight }
+  (@length, @rule) < (other.length, other.rule)
+}
+
+fn Chain.rules(self) -> List<Size> {
+  var rules: List<Size> = [@rule], rest = @previous
+  while rest is some(link) {
+    rules.push(link.rule)
+    rest = link.previous
+  }
+
+  rules.reverse()
+  rules
+}
