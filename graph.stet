@@ -22,8 +22,14 @@ pub fn Edge.rules(self) -> List<Size> {
 // Whether this is the query's own word, and not a substitute.
 pub fn Edge.is_original(self) -> Bool { @chain is none }
 
-// The edges that leave one node.
-type Node { edges: List<Edge> }
+// The edges that leave one node, and their positions in that list by their words.
+type Node { edges: List<Edge>, index: PhraseIndex }
+
+fn Node.new(take edges: List<Edge>) -> Node {
+  var index = PhraseIndex.new()
+  for id, edge in edges { index.add(edge.words, id) }
+  Node { edges, index }
+}
 
 pub type Graph { pub readonly query: Phrase, nodes: List<Node> }
 

@@ -43,7 +43,7 @@ pub fn Thesaurus.expand(self, query: [Text]) -> Graph {
       edges.append(@substitutes(query, from, from + size))
     }
 
-    nodes.push(Node { edges })
+    nodes.push(Node.new(edges))
   }
 
   Graph { query, nodes }
