@@ -41,4 +41,9 @@ pub fn Graph.edges_from(self, node: Int) -> [Edge] {
   if node == @query.size { [] } else { @nodes[node].edges }
 }
 
+// Whether some edge from the first node begins with this word.
+fn Graph.may_start_with(self, word: Str) -> Bool {
+  @nodes.first() is some(node) and node.index.has_first_word(word)
+}
+
 pub fn Graph.edge_count(self) -> Int { @nodes.sum(node => node.edges.size) }

@@ -28,6 +28,40 @@ pub fn Graph.match_whole(self, document: [Text]) -> Match? {
   @explain(try walk.advance(self, document, document.size))
 }
 
+// Returns the best match anywhere in the document. Of those with the same score, that's the one
+// with the fewest substitutions, then the leftmost, and then the longest. An empty query finds
+// nothing.
+pub fn Graph.find_best(self, document: [Text]) -> Match? {
+  var walk = Walk {}, best: Trail? = none
+  for at in 0..=document.size {
+    if at < document.size and @may_start_with(document[at]) { walk.offer(Trail.empty(at)) }
+    trail = walk.advance(self, document, at) else continue
+    if trail.substitutions == 0 { return @explain(trail) }  // Nothing later can beat it.
+    if not (best is some(rival) and rival.beats(trail)) { best = trail }
+  }
+
+  @explain(try best)
+}
+
+// Returns the best reading of each stretch of the document that has one, in order of start and then
+// of end. Matches may overlap. An empty query finds nothing.
+pub fn Graph.find_all(self, document: [Text]) -> List<Match> {
+  var matches = List<Match>()
+  for start, word in document {
+    if not @may_start_with(word) { continue }
+
+    // Each start has its own walk, so that a better match can't hide one that ends where it does.
+    var walk = Walk {}
+    walk.offer(Trail.empty(start))
+    for at in start..=document.size {
+      if walk.trails.is_empty() { break }
+      if walk.advance(self, document, at) is some(trail) { matches.push(@explain(trail)) }
+    }
+  }
+
+  matches
+}
+
 fn Graph.explain(self, trail: Trail) -> Match {
   var parts = List<Part>(), rest = trail.last
   while rest is some(step) {

@@ -22,6 +22,8 @@ pub fn PhraseIndex.get(self, phrase: [Text]) -> [Size] {
   if @ids.get(phrase) is some(ids) { ids } else { [] }
 }
 
+pub fn PhraseIndex.has_first_word(self, word: Str) -> Bool { @sizes.has(word) }
+
 // Returns the size of each filed phrase that `words` starts with.
 pub fn PhraseIndex.prefix_sizes(self, words: [Text]) -> List<Size> {
   first = words.first() else return []

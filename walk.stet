@@ -13,10 +13,10 @@ fn Trail.empty(at: Size) -> Trail {
 }
 
 // The higher score wins, and then the fewer substitutions, so that the original wording beats even
-// a substitute at full weight.
+// a substitute at full weight. After that, the earlier start wins.
 fn Trail.beats(self, other: Trail) -> Bool {
   if @score != other.score { return @score > other.score }
-  @substitutions < other.substitutions
+  (@substitutions, @start) < (other.substitutions, other.start)
 }
 
 // The trails that are under way, by where they end in the document and then by their node. Two that
