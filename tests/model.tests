@@ -1,0 +1,172 @@
+// Compares the package with a slow model that lists every reading of a query. The model is written
+// from the spec and the README, and calls nothing in the package.
+
+import random
+import synonyms { Chaining, Match, Rule, Thesaurus }
+
+type Reading { words: List<Text>, score: F64, substitutions: Int }
+
+// Returns the best weight of each phrase that the rules let `original` be read as.
+fn model_substitutes(rules: [Rule], chaining: Chaining, original: [Text]) -> Map<List<Text>, F64> {
+  var weights = Map<List<Text>, F64>()
+  weights[original] = 1.0
+  rounds = if chaining is :chained { rules.size } else { 1 }
+  for _ in 0..rounds {
+    for phrase, weight in copy weights {
+      for rule in rules.filter(rule => rule.from.has(phrase)) {
+        for next in rule.to {
+          weights[next] = max(weights.get(next) else 0.0, weight * rule.weight)
+        }
+      }
+    }
+  }
+
+  _ = weights.swap_remove(original)
+  weights
+}
+
+// Lists every way to cut the query into pieces, and keep or replace each piece.
+fn model_readings(rules: [Rule], chaining: Chaining, query: [Text]) -> List<Reading> {
+  if query.is_empty() { return [Reading { words: [], score: 1.0, substitutions: 0 }] }
+  var readings = List<Reading>()
+  for cut in 0..query.size {
+    substitutes = model_substitutes(rules, chaining, query[cut..])
+    for head in model_readings(rules, chaining, query[..cut]) {
+      if cut == query.size - 1 {
+        readings.push(Reading { ..head, words: head.words + query[cut..] })
+      }
+
+      for phrase, weight in substitutes {
+        readings.push(Reading {
+          words: head.words + phrase,
+          score: head.score * weight,
+          substitutions: head.substitutions + 1,
+        })
+      }
+    }
+  }
+
+  readings
+}
+
+type Outline { start: Int, end: Int, score: F64, substitutions: Int }
+
+fn model_match(readings: [Reading], document: [Text], start: Int, end: Int) -> Outline? {
+  spelled = readings.filter(reading => reading.words == document[start..end])
+  best = try spelled.min_by(reading => (-reading.score, reading.substitutions))
+  Outline { start, end, score: best.score, substitutions: best.substitutions }
+}
+
+fn outline(found: Match) -> Outline {
+  substitutions = found.parts.count(part => not part.rules.is_empty())
+  Outline { start: found.start, end: found.end, score: found.score, substitutions }
+}
+
+// Checks a match's account of itself against the rules, the query and the document.
+fn expect_true_parts(found: Match, thesaurus: Thesaurus, query: [Text], document: [Text]) {
+  var query_at = 0, at: Int = found.start, score = 1.0
+  for part in found.parts {
+    expect part.query_start == query_at and part.original == query[query_at..part.query_end]
+    expect part.start == at and part.words == document[at..part.end]
+    expect thesaurus.chaining is :chained or part.rules.size <= 1
+
+    var reached: List<List<Text>> = [part.original], weight = 1.0
+    for id in part.rules {
+      rule = thesaurus.rules[id]
+      expect reached.any(phrase => rule.from.has(phrase))
+      reached = rule.to
+      weight *= rule.weight
+    }
+
+    expect reached.has(part.words) and part.weight == weight
+    query_at = part.query_end
+    at = part.end
+    score *= weight
+  }
+
+  expect query_at == query.size and at == found.end and score == found.score
+}
+
+// With only three words, phrases often overlap and rules often form circles.
+fn random_words(edit rng: random.Rng, most: Int) -> List<Text> {
+  List.filled_by(1 + rng.below(most), _ => "w{rng.below(3)}")
+}
+
+// These weights multiply exactly, so the model and the package agree on what's a tie.
+const exact_weights = [1.0, 1.0, 0.75, 0.5, 0.25]
+
+fn random_rule(edit rng: random.Rng) -> Rule {
+  from = List.filled_by(1 + rng.below(2), _ => random_words(edit rng, 2))
+  to = List.filled_by(1 + rng.below(2), _ => random_words(edit rng, 3))
+  weight = exact_weights[rng.below(exact_weights.size)]
+  if rng.below(3) == 0 {
+    Rule { from: from + to, to: from + to, weight }
+  } else {
+    Rule { from, to, weight }
+  }
+}
+
+// Returns how many of the matches needed a substitute.
+fn compare_with_model(seed: u64, chaining: Chaining) -> Int {
+  var rng = random.new(seed)
+  rules = List.filled_by(rng.below(6), _ => random_rule(edit rng))
+  query = random_words(edit rng, 4)
+  readings = model_readings(rules, chaining, query)
+
+  // Most documents are noise around a reading, since noise alone seldom matches a long query.
+  planted = if rng.below(4) == 0 { List<Text>() } else { readings[rng.below(readings.size)].words }
+  document = random_words(edit rng, 3) + planted + random_words(edit rng, 3)
+
+  thesaurus = Thesaurus.new(rules, chaining)
+  graph = thesaurus.expand(query)
+  var expected = List<Outline>()
+  for start in 0..document.size {
+    for end in start + 1..=document.size {
+      stretch = document[start..end]
+      if model_match(readings, document, start, end) is some(found) {
+        expected.push(found)
+        whole = graph.match_whole(stretch) else panic("the model reads {stretch}")
+        expect outline(whole) == Outline { ..found, start: 0, end: stretch.size }
+        expect_true_parts(whole, thesaurus, query, stretch)
+      } else {
+        expect graph.match_whole(stretch) is none
+      }
+    }
+  }
+
+  all = graph.find_all(document)
+  expect all.map(outline) == expected
+  for found in all { expect_true_parts(found, thesaurus, query, document) }
+
+  best = graph.find_best(document)
+  expect best.map(outline)
+    == expected.min_by(found => (-found.score, found.substitutions, found.start, -found.end))
+  if best is some(found) { expect_true_parts(found, thesaurus, query, document) }
+
+  expected.count(found => found.substitutions > 0)
+}
+
+test "the package agrees with the model" (seed: u64, chaining: Chaining) {
+  _ = compare_with_model(seed, chaining)
+}
+
+test "it agrees on a fixed set of cases, which have plenty of substitutes" {
+  chaining = each(Chaining.all)
+  var substituted = 0
+  for seed in 0..500 { substituted += compare_with_model(u64(seed), chaining) }
+  expect substituted > 500
+}
+
+test "a graph has one edge for each word and each substitute" (seed: u64, chaining: Chaining) {
+  var rng = random.new(seed)
+  rules = List.filled_by(rng.below(12), _ => random_rule(edit rng))
+  query = random_words(edit rng, 8)
+  var expected: Int = query.size
+  for from in 0..query.size {
+    for to in from + 1..=query.size {
+      expected += model_substitutes(rules, chaining, query[from..to]).size
+    }
+  }
+
+  expect Thesaurus.new(rules, chaining).expand(query).edge_count() == expected
+}
