@@ -1,0 +1,79 @@
+// Runs large and hostile inputs through the package, checks the answers and prints the times.
+import random
+import synonyms { Phrase, Rule, Thesaurus, words }
+
+fn timed(label: Str, holds: fn() -> Bool) {
+  start = Clock.monotonic()
+  if not holds() { panic("wrong answer: {label}") }
+  Console.print("{(Clock.monotonic() - start).ms()} ms: {label}")
+}
+
+fn thesaurus_of(take rules: List<Rule>) -> Thesaurus {
+  Thesaurus.new(rules) catch _ { panic("these rules are valid") }
+}
+
+fn repeated(word: Str, times: Size) -> Phrase { List.filled_by(times, _ => copy word) }
+
+fn ordinary_use() {
+  var thesaurus = thesaurus_of([])
+  timed("index 200,000 rules", () => {
+    thesaurus = thesaurus_of(List.filled_by(200_000, n => {
+      Rule.two_way(["w{n}", "x{n}", "the y{n} z{n}"], 0.5)
+    }))
+
+    thesaurus.rules.size == 200_000
+  })
+
+  timed("expand 100,000 queries of 4 words", () => {
+    var edges = 0
+    for n in 0..100_000 {
+      edges += thesaurus.expand(words("w{n} the y{n} z{n}")).edge_count()
+    }
+
+    edges == 800_000
+  })
+
+  // One word in ten can begin a reading, but only the last four words finish one.
+  var rng = random.new(1)
+  document = List.filled_by(1_000_000, _ => {
+    if rng.below(10) == 0 { copy "the" } else { "w{10 + rng.below(100_000)}" }
+  }) + words("the y1 z1 x2")
+
+  graph = thesaurus.expand(words("w1 w2"))
+  timed("find_best in 1,000,000 words", () => graph.find_best(document)?.start == 1_000_000)
+  timed("find_all in 1,000,000 words", () => graph.find_all(document).size == 1)
+}
+
+fn tangled_rules() {
+  timed("a circle of 200,000 rules", () => {
+    rules = List.filled_by(200_000, n => Rule.one_way("w{n}", ["w{(n + 1) % 200_000}"]))
+    found = thesaurus_of(rules).expand(["w0"]).match_whole(["w199999"]) else return false
+    found.parts[0].rules.size == 199_999
+  })
+
+  timed("one group of 200,000 phrases that begin alike", () => {
+    group = List.filled_by(200_000, n => words("the w{n}"))
+    graph = thesaurus_of([Rule { from: group, to: group }]).expand(words("the w0"))
+    graph.find_best(repeated("the", 200_000) + words("w7"))?.start == 199_999
+  })
+}
+
+fn repetitive_text() {
+  thesaurus = thesaurus_of([Rule.one_way("a", ["b"]), Rule.one_way("ha", ["ha ha"])])
+  timed("a query of 200,000 words", () => {
+    graph = thesaurus.expand(repeated("a", 200_000))
+    graph.match_whole(repeated("b", 200_000))?.parts.size == 200_000
+  })
+
+  // Every word starts a reading, and each reading gets to the query's last word.
+  graph = thesaurus.expand(repeated("ha", 20) + words("end"))
+  document = repeated("ha", 100_000) + words("end")
+  timed("find_best in 100,000 near misses", () => graph.find_best(document)?.start == 99_980)
+  timed("find_all in 100,000 near misses", () => graph.find_all(document).size == 21)
+}
+
+fn main() {
+  ordinary_use()
+  tangled_rules()
+  repetitive_text()
+}
