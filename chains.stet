@@ -7,6 +7,8 @@ part of synonyms
 type Chain { previous: Frozen<Chain>?, rule: Size, length: Size, weight: Score }
 
 fn Chain.new(take previous: Frozen<Chain>?, rule: Size, weight: Score) -> Chain {
+  claim result.rule == rule and identical(result.previous, old previous)
+
   if previous is some(before) {
     Chain { rule, length: before.length + 1, weight: before.weight * weight, previous }
   } else {
@@ -21,12 +23,28 @@ fn Chain.beats(self, other: Chain) -> Bool {
 }
 
 fn Chain.rules(self) -> List<Size> {
+  claim result == steps_of(@previous) + [@rule]
+
   var rules: List<Size> = [@rule], rest = @previous
   while rest is some(link) {
+    invariant steps_of(rest) + rules.reversed() == steps_of(@previous) + [@rule]
+    decreases steps_of(rest).size
+
     rules.push(link.rule)
     rest = link.previous
   }
 
   rules.reverse()
   rules
+}
+
+spec fn steps_of(chain: Frozen<Chain>?) -> [Size] {
+  link = chain else return []
+  steps_of(link.previous) + [link.rule]
+}
+
+// Whether the rules before the last one lead from `original` to a phrase that the last one is for.
+spec fn Chain.applies_to(self, rules: [Rule], original: [Text]) -> Bool {
+  @rule < rules.size
+    and any phrase in rules[@rule].from { leads(rules, steps_of(@previous), original, phrase) }
 }

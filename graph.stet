@@ -12,26 +12,59 @@ pub type Edge {
   pub readonly weight: Score,
   chain: Frozen<Chain>?,
 }
+  claim @from < @to and @words.size > 0
 
 // Returns the positions, in the thesaurus's list, of the rules that led to these words, in the
 // order they were followed.
 pub fn Edge.rules(self) -> List<Size> {
+  claim result == steps_of(@chain)
+
   if @chain is some(chain) { chain.rules() } else { [] }
 }
 
 // Whether this is the query's own word, and not a substitute.
 pub fn Edge.is_original(self) -> Bool { @chain is none }
 
+// Whether the rules that the edge names lead to its words from the ones that it stands for.
+pub spec fn Edge.follows(self, rules: [Rule], query: [Text]) -> Bool {
+  @from < @to <= query.size and leads(rules, steps_of(@chain), query[@from..@to], @words)
+}
+
+spec fn Edge.replaces(self, from: Int, to: Int, rules: [Rule], query: [Text]) -> Bool {
+  @from == from and @to == to and @follows(rules, query)
+}
+
 // The edges that leave one node, and their positions in that list by their words.
 type Node { edges: List<Edge>, index: PhraseIndex }
 
 fn Node.new(take edges: List<Edge>) -> Node {
+  claim identical(result.edges, old edges)
+
   var index = PhraseIndex.new()
   for id, edge in edges { index.add(edge.words, id) }
   Node { edges, index }
 }
 
 pub type Graph { pub readonly query: Phrase, nodes: List<Node> }
+  claim @nodes.size == @query.size
+  claim every at, node in @nodes { node.is_at(at, @query) }
+
+// Whether the node's edges leave from `at` and stay inside the query, and the first is its word.
+spec fn Node.is_at(self, at: Int, query: [Text]) -> Bool {
+  0 <= at < query.size
+    and (every edge in @edges { edge.from == at and edge.to <= query.size })
+    and @edges.first() is some(first)
+    and first.chain is none
+    and first.to == at + 1
+    and first.words == [query[at]]
+    and first.weight == 1.0
+}
+
+pub spec fn Graph.follows(self, rules: [Rule]) -> Bool {
+  every node in @nodes {
+    every edge in node.edges { edge.follows(rules, @query) }
+  }
+}
 
 // Returns the edges that leave a node. The first is the query's own word, and the last node has
 // none.

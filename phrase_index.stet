@@ -6,12 +6,22 @@ pub type PhraseIndex {
   // The sizes of the phrases that begin with each word. Most words begin none, and cost one lookup.
   sizes: Map<Text, List<Size>> = Map(),
 }
+  claim every phrase, _ in @ids {
+    phrase.size > 0 and @sizes.get(phrase[0]) is some(sizes) and sizes.has(phrase.size)
+  }
 
-pub fn PhraseIndex.new() -> PhraseIndex { PhraseIndex {} }
+pub fn PhraseIndex.new() -> PhraseIndex {
+  claim every phrase: List<Text> { result.get(phrase).is_empty() }
+
+  PhraseIndex {}
+}
 
 // Files an id under a phrase, which may have others too.
 pub fn PhraseIndex.add(edit self, phrase: [Text], id: Size) {
   require not phrase.is_empty()
+
+  claim @get(phrase) == (old self).get(phrase) + [id]
+  claim every other: List<Text> { other == phrase or @get(other) == (old self).get(other) }
 
   @ids.get_or_insert(phrase, []).push(id)
   @sizes.get_or_insert(phrase[0], []).push_unique(phrase.size)
@@ -26,6 +36,9 @@ pub fn PhraseIndex.has_first_word(self, word: Str) -> Bool { @sizes.has(word) }
 
 // Returns the size of each filed phrase that `words` starts with.
 pub fn PhraseIndex.prefix_sizes(self, words: [Text]) -> List<Size> {
+  claim every size in result { 1 <= size <= words.size }
+  claim every size in 0..=words.size { result.has(size) or @get(words[..size]).is_empty() }
+
   first = words.first() else return []
   sizes = @sizes.get(first) else return []
   sizes.filter(size => size <= words.size and @ids.has(words[..size]))

@@ -41,6 +41,8 @@ pub fn Rule.two_way(phrases: [Str], weight: F64 = 1.0) -> Rule {
 
 // Returns why the rule can't be used, or none if it can.
 pub fn Rule.problem(self) -> Problem? {
+  claim (result is none) == @is_valid()
+
   if @from.is_empty() or @to.is_empty() { return :no_phrases }
 
   // An empty phrase would insert words anywhere in a query, or let a match skip some of its words.
@@ -53,4 +55,21 @@ pub fn Rule.problem(self) -> Problem? {
   if not 0.0 < @weight <= 1.0 { return :weight_out_of_range }
 
   none
+}
+
+pub spec fn Rule.is_valid(self) -> Bool {
+  @from.size > 0
+    and @to.size > 0
+    and 0.0 < @weight <= 1.0
+    and (every phrase in @from { phrase.size > 0 })
+    and every phrase in @to { phrase.size > 0 }
+}
+
+// Whether following `steps`, which are positions in `rules`, can turn one phrase into the other.
+// Each step goes from a whole phrase of its rule's `from` to a whole phrase of its `to`.
+pub spec fn leads(rules: [Rule], steps: [Size], original: [Text], substitute: [Text]) -> Bool {
+  last = steps.last() else return original == substitute
+  last < rules.size
+    and (any phrase in rules[last].to { phrase == substitute })
+    and any phrase in rules[last].from { leads(rules, steps[..steps.size - 1], original, phrase) }
 }

@@ -15,6 +15,14 @@ pub type Thesaurus {
   // follow the rule backward.
   triggers: PhraseIndex,
 }
+  claim every rule in @rules { rule.is_valid() }
+  claim files_only_from(@triggers, @rules)
+
+spec fn files_only_from(triggers: PhraseIndex, rules: [Rule]) -> Bool {
+  every phrase: Phrase {
+    every id in triggers.get(phrase) { id < rules.size and rules[id].from.has(phrase) }
+  }
+}
 
 // `rule` is the position of the first bad rule in the list, counting from 0.
 pub data InvalidRule { rule: Size, problem: Problem }
@@ -25,10 +33,19 @@ InvalidRule is Shown {
 
 pub fn Thesaurus.new(take rules: List<Rule>, chaining: Chaining = :chained) -> Thesaurus
     fails InvalidRule {
+  claim succeeds == every rule in old rules { rule.is_valid() }
+  claim if succeeds { identical(result.rules, old rules) }
+
   var triggers = PhraseIndex.new()
   for id, rule in rules {
+    invariant files_only_from(triggers, rules)
+
     if rule.problem() is some(problem) { fail InvalidRule { rule: id, problem } }
-    for phrase in rule.from { triggers.add(phrase, id) }
+    for phrase in rule.from {
+      invariant files_only_from(triggers, rules)
+
+      triggers.add(phrase, id)
+    }
   }
 
   Thesaurus { rules, chaining, triggers }
@@ -36,6 +53,9 @@ pub fn Thesaurus.new(take rules: List<Rule>, chaining: Chaining = :chained) -> T
 
 // Returns the graph of all the query's readings. It doesn't borrow the thesaurus or the query.
 pub fn Thesaurus.expand(self, query: [Text]) -> Graph {
+  claim terminates
+  claim result.query == query and result.follows(@rules)
+
   var nodes = List<Node>()
   for from, word in query {
     var edges: List<Edge> = [Edge { from, to: from + 1, words: [word], weight: 1.0, chain: none }]
@@ -54,12 +74,26 @@ pub fn Thesaurus.expand(self, query: [Text]) -> Graph {
 // This is Dijkstra's search. A chain never gains weight as it grows, so the first one to reach a
 // phrase or a rule is the best, and each rule is followed only once. That's what ends a circle.
 fn Thesaurus.substitutes(self, query: [Text], from: Size, to: Size) -> List<Edge> {
+  require from < to <= query.size
+
+  claim every edge in result { edge.replaces(from, to, @rules, query) }
+
   var edges = List<Edge>(), seen = Set<Phrase>(), agenda = Agenda {}
   seen.add(query[from..to])
   @follow_rules(query[from..to], none, edit agenda)
   while agenda.chains.pop(Chain.beats) is some(best) {
+    invariant agenda.is_for(@rules, query[from..to])
+    invariant every edge in edges { edge.replaces(from, to, @rules, query) }
+    decreases agenda.work_left(@rules)
+
+    proof pigeonhole_in_range(agenda.used_rules.keys(), id => id, 0, @rules.size)
+    spec work = agenda.work_left(@rules)
     chain = Frozen.of(best)
     for phrase in @rules[chain.rule].to {
+      invariant agenda.is_for(@rules, query[from..to]) and agenda.work_left(@rules) == work
+      invariant every edge in edges { edge.replaces(from, to, @rules, query) }
+
+      prove leads(@rules, steps_of(chain), query[from..to], phrase)
       if not seen.add(phrase) { continue }
       edges.push(Edge { from, to, words: phrase, weight: chain.weight, chain })
       if @chaining is :chained { @follow_rules(phrase, chain, edit agenda) }
@@ -72,9 +106,27 @@ fn Thesaurus.substitutes(self, query: [Text], from: Size, to: Size) -> List<Edge
 // The chains whose phrases haven't been visited yet, and every rule that has been put in a chain.
 type Agenda { chains: Heap<Chain> = Heap(), used_rules: Set<Size> = Set() }
 
+spec fn Agenda.is_for(self, rules: [Rule], original: [Text]) -> Bool {
+  (every id in @used_rules { id < rules.size })
+    and every chain in @chains.items() { chain.applies_to(rules, original) }
+}
+
+// How many more chains could come off the agenda.
+spec fn Agenda.work_left(self, rules: [Rule]) -> Int {
+  @chains.size + rules.size - @used_rules.size
+}
+
 // Extends `previous`, which led to `phrase`, by each unused rule for that phrase. A rule has to be
 // for all of the phrase, since rewriting a piece would splice two synonyms together.
 fn Thesaurus.follow_rules(self, phrase: [Text], previous: Frozen<Chain>?, edit agenda: Agenda) {
+  claim agenda.work_left(@rules) == (old agenda).work_left(@rules)
+  claim every original: Phrase {
+    if (old agenda).is_for(@rules, original)
+        and leads(@rules, steps_of(previous), original, phrase) {
+      agenda.is_for(@rules, original)
+    }
+  }
+
   for id in @triggers.get(phrase) {
     if agenda.used_rules.add(id) {
       agenda.chains.push(Chain.new(previous, id, @rules[id].weight), Chain.beats)
