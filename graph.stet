@@ -36,12 +36,24 @@ spec fn Edge.replaces(self, from: Int, to: Int, rules: [Rule], query: [Text]) ->
 
 // The edges that leave one node, and their positions in that list by their words.
 type Node { edges: List<Edge>, index: PhraseIndex }
+  claim lists_only(@index, @edges)
+
+spec fn lists_only(index: PhraseIndex, edges: [Edge]) -> Bool {
+  every phrase: Phrase {
+    every id in index.get(phrase) { id < edges.size and edges[id].words == phrase }
+  }
+}
 
 fn Node.new(take edges: List<Edge>) -> Node {
   claim identical(result.edges, old edges)
 
   var index = PhraseIndex.new()
-  for id, edge in edges { index.add(edge.words, id) }
+  for id, edge in edges {
+    invariant lists_only(index, edges)
+
+    index.add(edge.words, id)
+  }
+
   Node { edges, index }
 }
 

@@ -20,56 +20,141 @@ pub data Part {
   rules: List<Size>,
 }
 
+// Whether the parts follow one another with no gap or overlap, through the whole query and through
+// `document[start..end]`, and each quotes both correctly.
+pub spec fn Match.lines_up(self, query: [Text], document: [Text]) -> Bool {
+  @query_boundary(@parts.size) == query.size
+    and @boundary(@parts.size) == @end <= document.size
+    and every k, part in @parts {
+      part.query_start == @query_boundary(k)
+        and part.start == @boundary(k)
+        and part.quotes(query, document)
+    }
+}
+
+// Where the first k parts end, in the document and in the query.
+pub spec fn Match.boundary(self, k: Int) -> Int {
+  if 0 < k <= @parts.size { @parts[k - 1].end } else { @start }
+}
+
+pub spec fn Match.query_boundary(self, k: Int) -> Int {
+  if 0 < k <= @parts.size { @parts[k - 1].query_end } else { 0 }
+}
+
+pub spec fn Part.quotes(self, query: [Text], document: [Text]) -> Bool {
+  @query_start < @query_end <= query.size
+    and @original == query[@query_start..@query_end]
+    and @start < @end <= document.size
+    and @words == document[@start..@end]
+}
+
+// Whether the part is the whole of one of the graph's edges.
+pub spec fn Graph.has_part(self, part: Part) -> Bool {
+  part.query_start < @nodes.size and any edge in @nodes[part.query_start].edges {
+    edge.to == part.query_end
+      and edge.words == part.words
+      and edge.weight == part.weight
+      and steps_of(edge.chain) == part.rules
+  }
+}
+
+// Whether the match is a path through the graph that spells its stretch of the document.
+pub spec fn Graph.accepts(self, document: [Text], found: Match) -> Bool {
+  found.lines_up(@query, document) and every part in found.parts { @has_part(part) }
+}
+
 // Returns the best reading that spells exactly these words, from the first to the last.
 pub fn Graph.match_whole(self, document: [Text]) -> Match? {
-  var walk = Walk {}
+  claim terminates
+  claim if result is some(found) {
+    @accepts(document, found) and found.start == 0 and found.end == document.size
+  }
+
+  var walk = Walk { graph: self, document, last_start: 0 }
   walk.offer(Trail.empty(0))
-  for at in 0..document.size { _ = walk.advance(self, document, at) }
-  @explain(try walk.advance(self, document, document.size))
+  for at in 0..document.size { _ = walk.advance(at) }
+  @explain(document, try walk.advance(document.size))
 }
 
 // Returns the best match anywhere in the document. Of those with the same score, that's the one
 // with the fewest substitutions, then the leftmost, and then the longest. An empty query finds
 // nothing.
 pub fn Graph.find_best(self, document: [Text]) -> Match? {
-  var walk = Walk {}, best: Trail? = none
-  for at in 0..=document.size {
+  claim terminates
+  claim if result is some(found) { @accepts(document, found) }
+
+  var walk = Walk { graph: self, document, last_start: document.size }, best: Trail? = none
+  for at in 0..document.size + 1 {
+    invariant if best is some(trail) {
+      trail.is_sound(self, document) and trail.node == @query.size
+    }
+
     if at < document.size and @may_start_with(document[at]) { walk.offer(Trail.empty(at)) }
-    trail = walk.advance(self, document, at) else continue
-    if trail.substitutions == 0 { return @explain(trail) }  // Nothing later can beat it.
+    trail = walk.advance(at) else continue
+    if trail.substitutions == 0 { return @explain(document, trail) }  // Nothing later can beat it.
     if not (best is some(rival) and rival.beats(trail)) { best = trail }
   }
 
-  @explain(try best)
+  @explain(document, try best)
 }
 
 // Returns the best reading of each stretch of the document that has one, in order of start and then
 // of end. Matches may overlap. An empty query finds nothing.
 pub fn Graph.find_all(self, document: [Text]) -> List<Match> {
+  claim terminates
+  claim every found in result { @accepts(document, found) }
+
   var matches = List<Match>()
   for start, word in document {
+    invariant every found in matches { @accepts(document, found) }
+
     if not @may_start_with(word) { continue }
 
     // Each start has its own walk, so that a better match can't hide one that ends where it does.
-    var walk = Walk {}
+    var walk = Walk { graph: self, document, last_start: start }
     walk.offer(Trail.empty(start))
-    for at in start..=document.size {
+    for at in start..document.size + 1 {
+      invariant every found in matches { @accepts(document, found) }
+
       if walk.trails.is_empty() { break }
-      if walk.advance(self, document, at) is some(trail) { matches.push(@explain(trail)) }
+      if walk.advance(at) is some(trail) { matches.push(@explain(document, trail)) }
     }
   }
 
   matches
 }
 
-fn Graph.explain(self, trail: Trail) -> Match {
-  var parts = List<Part>(), rest = trail.last
-  while rest is some(step) {
+fn Graph.explain(self, document: [Text], trail: Trail) -> Match {
+  proved require trail.is_sound(self, document) and trail.node == @query.size
+
+  claim @accepts(document, result)
+  claim result.start == trail.start and result.end == trail.end and result.score == trail.score
+
+  var parts = List<Part>(), rest = trail
+  while rest.last is some(step) {
+    invariant rest.is_sound(self, document) and rest.start == trail.start
+    invariant every part in parts { part.quotes(@query, document) and @has_part(part) }
+    invariant every k, part in parts {
+      if k == 0 {
+        part.end == trail.end and part.query_end == trail.node
+      } else {
+        part.end == parts[k - 1].start and part.query_end == parts[k - 1].query_start
+      }
+    }
+
+    invariant if parts.last() is some(part) {
+      part.start == rest.end and part.query_start == rest.node
+    } else {
+      rest.end == trail.end and rest.node == trail.node
+    }
+
+    decreases rest.end
+
     edge = @nodes[step.before.node].edges[step.edge]
     parts.push(Part {
-      words: edge.words,
+      words: document[step.before.end..rest.end],
       start: step.before.end,
-      end: step.before.end + edge.words.size,
+      end: rest.end,
       original: @query[edge.from..edge.to],
       query_start: edge.from,
       query_end: edge.to,
@@ -77,7 +162,7 @@ fn Graph.explain(self, trail: Trail) -> Match {
       rules: edge.rules(),
     })
 
-    rest = step.before.last
+    rest = step.before.value
   }
 
   parts.reverse()

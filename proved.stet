@@ -1,0 +1,34 @@
+// Laws about expanding a query and then matching with it, which don't mention the graph in between.
+// This file is only here for its proofs.
+import ./synonyms { Match, Rule, Thesaurus, leads }
+
+// Whether the match accounts for each word of the query once, and each of its parts is a whole
+// phrase that the rules it names lead to from the words that it stands for.
+spec fn is_justified(found: Match, rules: [Rule], query: [Text], document: [Text]) -> Bool {
+  found.lines_up(query, document)
+    and every part in found.parts { leads(rules, part.rules, part.original, part.words) }
+}
+
+pub proof fn matches_are_justified(thesaurus: Thesaurus, query: [Text], document: [Text]) {
+  claim if thesaurus.expand(query).match_whole(document) returns some(found) {
+    is_justified(found, thesaurus.rules, query, document)
+  }
+
+  claim if thesaurus.expand(query).find_best(document) returns some(found) {
+    is_justified(found, thesaurus.rules, query, document)
+  }
+
+  claim if thesaurus.expand(query).find_all(document) returns matches {
+    every found in matches { is_justified(found, thesaurus.rules, query, document) }
+  }
+}
+
+// The harm to rule out: a search finds words that it didn't have, and that the owner never offered
+// as a whole, as with a phrase that's only on the left of a one-way rule, or is half of a synonym.
+pub proof fn nothing_is_invented(thesaurus: Thesaurus, query: [Text], document: [Text]) {
+  claim if thesaurus.expand(query).find_best(document) returns some(found) {
+    every part in found.parts {
+      part.words == part.original or any rule in thesaurus.rules { rule.to.has(part.words) }
+    }
+  }
+}
