@@ -13,6 +13,7 @@ pub type Edge {
   chain: Frozen<Chain>?,
 }
   claim @from < @to and @words.size > 0
+  claim @chain is not none or @weight == 1.0
 
 // Returns the positions, in the thesaurus's list, of the rules that led to these words, in the
 // order they were followed.
@@ -37,6 +38,7 @@ spec fn Edge.replaces(self, from: Int, to: Int, rules: [Rule], query: [Text]) ->
 // The edges that leave one node, and their positions in that list by their words.
 type Node { edges: List<Edge>, index: PhraseIndex }
   claim lists_only(@index, @edges)
+  claim every id, edge in @edges { @index.get(edge.words).has(id) }
 
 spec fn lists_only(index: PhraseIndex, edges: [Edge]) -> Bool {
   every phrase: Phrase {
@@ -50,6 +52,7 @@ fn Node.new(take edges: List<Edge>) -> Node {
   var index = PhraseIndex.new()
   for id, edge in edges {
     invariant lists_only(index, edges)
+    invariant every done in 0..id { index.get(edges[done].words).has(done) }
 
     index.add(edge.words, id)
   }
@@ -88,6 +91,8 @@ pub fn Graph.edges_from(self, node: Int) -> [Edge] {
 
 // Whether some edge from the first node begins with this word.
 fn Graph.may_start_with(self, word: Str) -> Bool {
+  claim result or @nodes.is_empty() or every edge in @nodes[0].edges { edge.words[0] != word }
+
   @nodes.first() is some(node) and node.index.has_first_word(word)
 }
 

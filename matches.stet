@@ -41,6 +41,13 @@ pub spec fn Match.query_boundary(self, k: Int) -> Int {
   if 0 < k <= @parts.size { @parts[k - 1].query_end } else { 0 }
 }
 
+// The product of the first k parts' weights.
+pub spec fn Match.score_after(self, k: Int) -> F64 {
+  claim 0.0 <= result <= 1.0
+
+  if 0 < k <= @parts.size { @score_after(k - 1) * @parts[k - 1].weight } else { 1.0 }
+}
+
 pub spec fn Part.quotes(self, query: [Text], document: [Text]) -> Bool {
   @query_start < @query_end <= query.size
     and @original == query[@query_start..@query_end]
@@ -60,7 +67,9 @@ pub spec fn Graph.has_part(self, part: Part) -> Bool {
 
 // Whether the match is a path through the graph that spells its stretch of the document.
 pub spec fn Graph.accepts(self, document: [Text], found: Match) -> Bool {
-  found.lines_up(@query, document) and every part in found.parts { @has_part(part) }
+  found.lines_up(@query, document)
+    and found.score == found.score_after(found.parts.size)
+    and every part in found.parts { @has_part(part) }
 }
 
 // Returns the best reading that spells exactly these words, from the first to the last.
@@ -70,9 +79,29 @@ pub fn Graph.match_whole(self, document: [Text]) -> Match? {
     @accepts(document, found) and found.start == 0 and found.end == document.size
   }
 
+  claim every other: Match {
+    if @accepts(document, other) and other.start == 0 and other.end == document.size {
+      result is some(found) and found.score >= other.score
+    }
+  }
+
   var walk = Walk { graph: self, document, last_start: 0 }
   walk.offer(Trail.empty(0))
-  for at in 0..document.size { _ = walk.advance(at) }
+  for at in 0..document.size {
+    invariant at > 0 or walk.score_at(0, 0) == 1.0
+    invariant every other: Match {
+      if @accepts(document, other) and other.start == 0 { walk.tracks(other, at) }
+    }
+
+    spec before = walk
+    _ = walk.advance(at)
+    prove every other: Match {
+      if @accepts(document, other) and other.start == 0 { walk.tracks(other, at + 1) }
+    } by {
+      stays_on_track(before, walk, other, at)
+    }
+  }
+
   @explain(document, try walk.advance(document.size))
 }
 
@@ -82,6 +111,11 @@ pub fn Graph.match_whole(self, document: [Text]) -> Match? {
 pub fn Graph.find_best(self, document: [Text]) -> Match? {
   claim terminates
   claim if result is some(found) { @accepts(document, found) }
+  claim every other: Match {
+    if @accepts(document, other) and not @query.is_empty() {
+      result is some(found) and found.score >= other.score
+    }
+  }
 
   var walk = Walk { graph: self, document, last_start: document.size }, best: Trail? = none
   for at in 0..document.size + 1 {
@@ -89,8 +123,26 @@ pub fn Graph.find_best(self, document: [Text]) -> Match? {
       trail.is_sound(self, document) and trail.node == @query.size
     }
 
+    invariant every other: Match {
+      if @accepts(document, other) and not @query.is_empty() {
+        walk.tracks(other, at) and (at <= other.end or (best?.score else -1.0) >= other.score)
+      }
+    }
+
     if at < document.size and @may_start_with(document[at]) { walk.offer(Trail.empty(at)) }
-    trail = walk.advance(at) else continue
+    spec before = walk
+    finished = walk.advance(at)
+    prove every other: Match {
+      if @accepts(document, other) and not @query.is_empty() {
+        walk.tracks(other, at + 1)
+          and (at != other.end or (finished?.score else -1.0) >= other.score)
+      }
+    } by {
+      can_start(self, document, other)
+      stays_on_track(before, walk, other, at)
+    }
+
+    trail = finished else continue
     if trail.substitutions == 0 { return @explain(document, trail) }  // Nothing later can beat it.
     if not (best is some(rival) and rival.beats(trail)) { best = trail }
   }
@@ -131,7 +183,12 @@ fn Graph.explain(self, document: [Text], trail: Trail) -> Match {
   claim result.start == trail.start and result.end == trail.end and result.score == trail.score
 
   var parts = List<Part>(), rest = trail
+  spec var scores: [F64] = [trail.score]
   while rest.last is some(step) {
+    invariant scores.size == parts.size + 1
+      and scores[0] == trail.score
+      and scores[parts.size] == rest.score
+    invariant every k, part in parts { scores[k] == scores[k + 1] * part.weight }
     invariant rest.is_sound(self, document) and rest.start == trail.start
     invariant every part in parts { part.quotes(@query, document) and @has_part(part) }
     invariant every k, part in parts {
@@ -163,8 +220,11 @@ fn Graph.explain(self, document: [Text], trail: Trail) -> Match {
     })
 
     rest = step.before.value
+    spec scores = scores + [rest.score]
   }
 
   parts.reverse()
-  Match { start: trail.start, end: trail.end, score: trail.score, parts }
+  found = Match { start: trail.start, end: trail.end, score: trail.score, parts }
+  proof scores_multiply(found, scores, found.parts.size)
+  found
 }

@@ -32,7 +32,11 @@ pub fn PhraseIndex.get(self, phrase: [Text]) -> [Size] {
   if @ids.get(phrase) is some(ids) { ids } else { [] }
 }
 
-pub fn PhraseIndex.has_first_word(self, word: Str) -> Bool { @sizes.has(word) }
+pub fn PhraseIndex.has_first_word(self, word: Str) -> Bool {
+  claim result or every phrase: List<Text> { @get(phrase).is_empty() or phrase[0] != word }
+
+  @sizes.has(word)
+}
 
 // Returns the size of each filed phrase that `words` starts with.
 pub fn PhraseIndex.prefix_sizes(self, words: [Text]) -> List<Size> {

@@ -1,6 +1,6 @@
 // Laws about expanding a query and then matching with it, which don't mention the graph in between.
 // This file is only here for its proofs.
-import ./synonyms { Match, Rule, Thesaurus, leads }
+import ./synonyms { Graph, Match, Rule, Thesaurus, leads, original_is_a_reading }
 
 // Whether the match accounts for each word of the query once, and each of its parts is a whole
 // phrase that the rules it names lead to from the words that it stands for.
@@ -31,4 +31,22 @@ pub proof fn nothing_is_invented(thesaurus: Thesaurus, query: [Text], document: 
       part.words == part.original or any rule in thesaurus.rules { rule.to.has(part.words) }
     }
   }
+}
+
+// A Score is at most 1, so nothing beats the original wording.
+pub proof fn the_query_matches_itself(graph: Graph) {
+  claim if graph.match_whole(graph.query) returns answer {
+    answer is some(found) and found.score == 1.0
+  }
+
+  original_is_a_reading(graph, graph.query, 0)
+}
+
+pub proof fn the_query_is_found_in_any_document(graph: Graph, document: [Text], start: Size) {
+  require not graph.query.is_empty(), start + graph.query.size <= document.size
+  require document[start..start + graph.query.size] == graph.query
+
+  claim if graph.find_best(document) returns answer { answer is some(found) and found.score == 1.0 }
+
+  original_is_a_reading(graph, document, start)
 }

@@ -4,4 +4,4 @@ pub module
 
 import ./phrase_index { PhraseIndex }
 
-part rules, chains, thesaurus, graph, walk, matches
+part rules, chains, thesaurus, graph, walk, matches, proofs/best, proofs/original

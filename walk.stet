@@ -4,6 +4,7 @@ part of synonyms
 
 // A way from node 0 to `node` whose edges spell `document[start..end]`.
 type Trail { start: Size, end: Size, node: Size, score: Score, substitutions: Size, last: Step? }
+  claim @substitutions > 0 or @score == 1.0
 
 // A trail's last edge, by its position among those that leave the node where `before` ends.
 type Step { before: Frozen<Trail>, edge: Size }
@@ -25,6 +26,21 @@ spec fn Trail.is_sound(self, graph: Graph, document: [Text]) -> Bool {
 
 fn Trail.empty(at: Size) -> Trail {
   Trail { start: at, end: at, node: 0, score: 1.0, substitutions: 0, last: none }
+}
+
+// The trail that goes on from `before` by an edge, which is at position `id` in its node.
+fn Trail.after(before: Frozen<Trail>, id: Size, edge: Edge) -> Trail {
+  claim result.end == before.end + edge.words.size and result.node == edge.to
+  claim result.score == before.score * edge.weight
+
+  Trail {
+    start: before.start,
+    end: before.end + edge.words.size,
+    node: edge.to,
+    score: before.score * edge.weight,
+    substitutions: before.substitutions + Int(not edge.is_original()),
+    last: Step { before, edge: id },
+  }
 }
 
 // The higher score wins, and then the fewer substitutions, so that the original wording beats even
@@ -52,8 +68,42 @@ type Walk {
     }
   }
 
+// The score of the trail that ends at this position and node, or -1 if there's none.
+spec fn Walk.score_at(self, end: Int, node: Int) -> F64 {
+  claim -1.0 <= result <= 1.0
+
+  if @trails.get(end) is some(rivals) and rivals.get(node) is some(trail) {
+    trail.score
+  } else {
+    -1.0
+  }
+}
+
+// Whether the walk is doing at least as well as it was before, at each position after `at`.
+spec fn Walk.keeps_up_with(self, before: Walk, at: Int) -> Bool {
+  every end: Size, node: Size {
+    end <= at or @score_at(end, node) >= before.score_at(end, node)
+  }
+}
+
+// Whether the walk has taken the edge from this trail, if its words come next.
+spec fn Walk.has_taken(self, trail: Trail, edge: Edge) -> Bool {
+  end = trail.end + edge.words.size
+  if end <= @document.size and @document[trail.end..end] == edge.words {
+    @score_at(end, edge.to) >= trail.score * edge.weight
+  }
+}
+
+spec fn Walk.has_extended(self, trail: Trail) -> Bool {
+  if trail.node < @graph.nodes.size {
+    every edge in @graph.nodes[trail.node].edges { @has_taken(trail, edge) }
+  }
+}
+
 fn Walk.offer(edit self, take trail: Trail) {
   proved require trail.is_sound(@graph, @document) and trail.start <= @last_start
+
+  claim @keeps_up_with(old self, -1) and @score_at(old trail.end, old trail.node) >= old trail.score
 
   edit rivals = @trails.get_or_insert(trail.end, Map())
   if rivals.get(trail.node) is some(rival) and not trail.beats(rival) { return }
@@ -70,9 +120,18 @@ fn Walk.advance(edit self, at: Size) -> Trail? {
       and trail.node == @graph.query.size
   }
 
+  claim (result?.score else -1.0) == (old self).score_at(at, @graph.query.size)
+  claim @has_advanced(old self, at)
+
   var arrived = try @trails.swap_remove(at)
   finished = arrived.swap_remove(@graph.query.size)
-  for _, trail in arrived { @extend(Frozen.of(trail)) }
+  for _, trail in arrived {
+    invariant @keeps_up_with(old self, at)
+    invariant every node, done in arrived { _rest.has(node) or @has_extended(done) }
+
+    @extend(Frozen.of(trail))
+  }
+
   finished
 }
 
@@ -81,19 +140,32 @@ fn Walk.extend(edit self, trail: Frozen<Trail>) {
   proved require trail.is_sound(@graph, @document) and trail.start <= @last_start
   proved require trail.node < @graph.nodes.size
 
+  claim @keeps_up_with(old self, -1) and @has_extended(trail.value)
+
   node = @graph.nodes[trail.node]
-  for size in node.index.prefix_sizes(@document[trail.end..]) {
+  sizes = node.index.prefix_sizes(@document[trail.end..])
+  for i, size in sizes {
+    invariant @keeps_up_with(old self, -1)
+    invariant every edge in node.edges {
+      if sizes[..i].has(edge.words.size) { @has_taken(trail.value, edge) }
+    }
+
     end = trail.end + size
-    for id in node.index.get(@document[trail.end..end]) {
-      edge = node.edges[id]
-      @offer(Trail {
-        start: trail.start,
-        end,
-        node: edge.to,
-        score: trail.score * edge.weight,
-        substitutions: trail.substitutions + Int(not edge.is_original()),
-        last: Step { before: trail, edge: id },
-      })
+    ids = node.index.get(@document[trail.end..end])
+    spec earlier = self
+    for j, id in ids {
+      invariant @keeps_up_with(earlier, -1)
+      invariant every done in ids[..j] { @has_taken(trail.value, node.edges[done]) }
+
+      @offer(Trail.after(trail, id, node.edges[id]))
+    }
+  }
+
+  prove every edge in node.edges { @has_taken(trail.value, edge) } by {
+    prove node.index.get(edge.words).size > 0
+    prove if edge.words.size <= @document.size - trail.end
+        and @document[trail.end..][..edge.words.size] == edge.words {
+      sizes.has(edge.words.size)
     }
   }
 }

@@ -1,0 +1,46 @@
+// The proof that the original wording is always a reading, with the highest score there is.
+
+part of synonyms
+
+pub proof fn original_is_a_reading(graph: Graph, document: [Text], start: Size) {
+  require start + graph.query.size <= document.size
+  require document[start..start + graph.query.size] == graph.query
+
+  claim any found: Match {
+    graph.accepts(document, found)
+      and found.score == 1.0
+      and found.start == start
+      and found.end == start + graph.query.size
+  }
+
+  found = as_typed(graph.query, start)
+  prove every k, part in found.parts {
+    graph.has_part(part) and part.quotes(graph.query, document)
+  } by {
+    prove graph.nodes[k].is_at(k, graph.query)
+  }
+
+  prove every k in 0..=found.parts.size { found.score_after(k) == 1.0 }
+  prove graph.accepts(document, found)
+}
+
+// The match that takes each of the query's words as it is.
+fn as_typed(query: [Text], start: Size) -> Match {
+  require start + query.size <= 1 << 48
+
+  var parts = List<Part>()
+  for k, word in query {
+    parts.push(Part {
+      words: [word],
+      start: start + k,
+      end: start + k + 1,
+      original: [word],
+      query_start: k,
+      query_end: k + 1,
+      weight: 1.0,
+      rules: [],
+    })
+  }
+
+  Match { start, end: start + query.size, score: 1.0, parts }
+}
