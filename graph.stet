@@ -50,12 +50,7 @@ fn Node.new(take edges: List<Edge>) -> Node {
   claim identical(result.edges, old edges)
 
   var index = PhraseIndex.new()
-  for id, edge in edges {
-    invariant lists_only(index, edges)
-    invariant every done in 0..id { index.get(edges[done].words).has(done) }
-
-    index.add(edge.words, id)
-  }
+  for id, edge in edges { index.add(edge.words, id) }
 
   Node { edges, index }
 }

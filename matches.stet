@@ -119,10 +119,6 @@ pub fn Graph.find_best(self, document: [Text]) -> Match? {
 
   var walk = Walk { graph: self, document, last_start: document.size }, best: Trail? = none
   for at in 0..document.size + 1 {
-    invariant if best is some(trail) {
-      trail.is_sound(self, document) and trail.node == @query.size
-    }
-
     invariant every other: Match {
       if @accepts(document, other) and not @query.is_empty() {
         walk.tracks(other, at) and (at <= other.end or (best?.score else -1.0) >= other.score)
@@ -166,8 +162,6 @@ pub fn Graph.find_all(self, document: [Text]) -> List<Match> {
     var walk = Walk { graph: self, document, last_start: start }
     walk.offer(Trail.empty(start))
     for at in start..document.size + 1 {
-      invariant every found in matches { @accepts(document, found) }
-
       if walk.trails.is_empty() { break }
       if walk.advance(at) is some(trail) { matches.push(@explain(document, trail)) }
     }

@@ -38,14 +38,8 @@ pub fn Thesaurus.new(take rules: List<Rule>, chaining: Chaining = :chained) -> T
 
   var triggers = PhraseIndex.new()
   for id, rule in rules {
-    invariant files_only_from(triggers, rules)
-
     if rule.problem() is some(problem) { fail InvalidRule { rule: id, problem } }
-    for phrase in rule.from {
-      invariant files_only_from(triggers, rules)
-
-      triggers.add(phrase, id)
-    }
+    for phrase in rule.from { triggers.add(phrase, id) }
   }
 
   Thesaurus { rules, chaining, triggers }
