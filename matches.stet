@@ -20,58 +20,6 @@ pub data Part {
   rules: List<Size>,
 }
 
-// Whether the parts follow one another with no gap or overlap, through the whole query and through
-// `document[start..end]`, and each quotes both correctly.
-pub spec fn Match.lines_up(self, query: [Text], document: [Text]) -> Bool {
-  @query_boundary(@parts.size) == query.size
-    and @boundary(@parts.size) == @end <= document.size
-    and every k, part in @parts {
-      part.query_start == @query_boundary(k)
-        and part.start == @boundary(k)
-        and part.quotes(query, document)
-    }
-}
-
-// Where the first k parts end, in the document and in the query.
-pub spec fn Match.boundary(self, k: Int) -> Int {
-  if 0 < k <= @parts.size { @parts[k - 1].end } else { @start }
-}
-
-pub spec fn Match.query_boundary(self, k: Int) -> Int {
-  if 0 < k <= @parts.size { @parts[k - 1].query_end } else { 0 }
-}
-
-// The product of the first k parts' weights.
-pub spec fn Match.score_after(self, k: Int) -> F64 {
-  claim 0.0 <= result <= 1.0
-
-  if 0 < k <= @parts.size { @score_after(k - 1) * @parts[k - 1].weight } else { 1.0 }
-}
-
-pub spec fn Part.quotes(self, query: [Text], document: [Text]) -> Bool {
-  @query_start < @query_end <= query.size
-    and @original == query[@query_start..@query_end]
-    and @start < @end <= document.size
-    and @words == document[@start..@end]
-}
-
-// Whether the part is the whole of one of the graph's edges.
-pub spec fn Graph.has_part(self, part: Part) -> Bool {
-  part.query_start < @nodes.size and any edge in @nodes[part.query_start].edges {
-    edge.to == part.query_end
-      and edge.words == part.words
-      and edge.weight == part.weight
-      and steps_of(edge.chain) == part.rules
-  }
-}
-
-// Whether the match is a path through the graph that spells its stretch of the document.
-pub spec fn Graph.accepts(self, document: [Text], found: Match) -> Bool {
-  found.lines_up(@query, document)
-    and found.score == found.score_after(found.parts.size)
-    and every part in found.parts { @has_part(part) }
-}
-
 // Returns the best reading that spells exactly these words, from the first to the last.
 pub fn Graph.match_whole(self, document: [Text]) -> Match? {
   claim terminates
@@ -170,6 +118,7 @@ pub fn Graph.find_all(self, document: [Text]) -> List<Match> {
   matches
 }
 
+// Turns a trail that has reached the last node into a match, by following it back to its start.
 fn Graph.explain(self, document: [Text], trail: Trail) -> Match {
   proved require trail.is_sound(self, document) and trail.node == @query.size
 

@@ -1,7 +1,10 @@
 // Expands a query into a graph of equivalent phrasings, and matches documents against that graph.
+//
+// Build a Thesaurus from Rules, call `expand` for each query, and pass each document's tokens to
+// the Graph's `find_best`, `find_all` or `match_whole`.
 
 pub module
 
 import ./phrase_index { PhraseIndex }
 
-part rules, chains, thesaurus, graph, walk, matches, proofs/best, proofs/original
+part rules, chains, thesaurus, graph, walk, matches, match_specs, proofs/best, proofs/original

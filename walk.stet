@@ -56,7 +56,7 @@ fn Trail.beats(self, other: Trail) -> Bool {
 type Walk {
   graph: read Graph,
   document: [Text],
-  last_start: Size,
+  last_start: Size,  // No trail starts later than this.
   trails: Map<Size, Map<Size, Trail>> = Map(),
 }
   claim every end, rivals in @trails {
@@ -68,38 +68,7 @@ type Walk {
     }
   }
 
-// The score of the trail that ends at this position and node, or -1 if there's none.
-spec fn Walk.score_at(self, end: Int, node: Int) -> F64 {
-  claim -1.0 <= result <= 1.0
-
-  if @trails.get(end) is some(rivals) and rivals.get(node) is some(trail) {
-    trail.score
-  } else {
-    -1.0
-  }
-}
-
-// Whether the walk is doing at least as well as it was before, at each position after `at`.
-spec fn Walk.keeps_up_with(self, before: Walk, at: Int) -> Bool {
-  every end: Size, node: Size {
-    end <= at or @score_at(end, node) >= before.score_at(end, node)
-  }
-}
-
-// Whether the walk has taken the edge from this trail, if its words come next.
-spec fn Walk.has_taken(self, trail: Trail, edge: Edge) -> Bool {
-  end = trail.end + edge.words.size
-  if end <= @document.size and @document[trail.end..end] == edge.words {
-    @score_at(end, edge.to) >= trail.score * edge.weight
-  }
-}
-
-spec fn Walk.has_extended(self, trail: Trail) -> Bool {
-  if trail.node < @graph.nodes.size {
-    every edge in @graph.nodes[trail.node].edges { @has_taken(trail, edge) }
-  }
-}
-
+// Keeps the trail, unless there's one as good that ends at the same position and node.
 fn Walk.offer(edit self, take trail: Trail) {
   proved require trail.is_sound(@graph, @document) and trail.start <= @last_start
 

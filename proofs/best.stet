@@ -2,6 +2,38 @@
 
 part of synonyms
 
+// The score of the trail that ends at this position and node, or -1 if there's none.
+spec fn Walk.score_at(self, end: Int, node: Int) -> F64 {
+  claim -1.0 <= result <= 1.0
+
+  if @trails.get(end) is some(rivals) and rivals.get(node) is some(trail) {
+    trail.score
+  } else {
+    -1.0
+  }
+}
+
+// Whether the walk is doing at least as well as it was before, at each position after `at`.
+spec fn Walk.keeps_up_with(self, before: Walk, at: Int) -> Bool {
+  every end: Size, node: Size {
+    end <= at or @score_at(end, node) >= before.score_at(end, node)
+  }
+}
+
+// Whether the walk has taken the edge from this trail, if its words come next.
+spec fn Walk.has_taken(self, trail: Trail, edge: Edge) -> Bool {
+  end = trail.end + edge.words.size
+  if end <= @document.size and @document[trail.end..end] == edge.words {
+    @score_at(end, edge.to) >= trail.score * edge.weight
+  }
+}
+
+spec fn Walk.has_extended(self, trail: Trail) -> Bool {
+  if trail.node < @graph.nodes.size {
+    every edge in @graph.nodes[trail.node].edges { @has_taken(trail, edge) }
+  }
+}
+
 // Whether `before` has become this walk by taking every edge it can from the trails at `at`.
 spec fn Walk.has_advanced(self, before: Walk, at: Int) -> Bool {
   @keeps_up_with(before, at)
@@ -20,6 +52,7 @@ spec fn Walk.tracks(self, found: Match, at: Int) -> Bool {
   }
 }
 
+// One advance keeps a walk level with any reading, if it has a trail from where that one starts.
 proof fn stays_on_track(before: Walk, after: Walk, found: Match, at: Int) {
   require after.graph.accepts(after.document, found), after.has_advanced(before, at)
   require before.tracks(found, at), at != found.start or before.score_at(at, 0) == 1.0
@@ -38,6 +71,7 @@ proof fn stays_on_track(before: Walk, after: Walk, found: Match, at: Int) {
   }
 }
 
+// So the positions that `may_start_with` passes over begin no reading.
 proof fn can_start(graph: Graph, document: [Text], found: Match) {
   require graph.accepts(document, found), not graph.query.is_empty()
 

@@ -1,0 +1,56 @@
+// What it means for a match to be right. Claims use these definitions, which are never compiled.
+
+part of synonyms
+
+// Whether the parts follow one another with no gap or overlap, through the whole query and through
+// `document[start..end]`, and each quotes both correctly.
+pub spec fn Match.lines_up(self, query: [Text], document: [Text]) -> Bool {
+  @query_boundary(@parts.size) == query.size
+    and @boundary(@parts.size) == @end <= document.size
+    and every k, part in @parts {
+      part.query_start == @query_boundary(k)
+        and part.start == @boundary(k)
+        and part.quotes(query, document)
+    }
+}
+
+// Where the first k parts end, in the document and in the query.
+pub spec fn Match.boundary(self, k: Int) -> Int {
+  if 0 < k <= @parts.size { @parts[k - 1].end } else { @start }
+}
+
+pub spec fn Match.query_boundary(self, k: Int) -> Int {
+  if 0 < k <= @parts.size { @parts[k - 1].query_end } else { 0 }
+}
+
+// The product of the first k parts' weights.
+pub spec fn Match.score_after(self, k: Int) -> F64 {
+  claim 0.0 <= result <= 1.0
+
+  if 0 < k <= @parts.size { @score_after(k - 1) * @parts[k - 1].weight } else { 1.0 }
+}
+
+pub spec fn Part.quotes(self, query: [Text], document: [Text]) -> Bool {
+  @query_start < @query_end <= query.size
+    and @original == query[@query_start..@query_end]
+    and @start < @end <= document.size
+    and @words == document[@start..@end]
+}
+
+// Whether the part is the whole of one of the graph's edges.
+pub spec fn Graph.has_part(self, part: Part) -> Bool {
+  part.query_start < @nodes.size and any edge in @nodes[part.query_start].edges {
+    edge.to == part.query_end
+      and edge.words == part.words
+      and edge.weight == part.weight
+      and steps_of(edge.chain) == part.rules
+  }
+}
+
+// Whether the match is a path through the graph that spells its stretch of the document, and has
+// that path's score.
+pub spec fn Graph.accepts(self, document: [Text], found: Match) -> Bool {
+  found.lines_up(@query, document)
+    and found.score == found.score_after(found.parts.size)
+    and every part in found.parts { @has_part(part) }
+}
