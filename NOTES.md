@@ -19,3 +19,13 @@
    words is accounted for exactly once.
 6. No reading is missed, even where phrases overlap, and a match gets its best score.
 7. The graph grows with the sum of the alternatives, and not with their product.
+
+## Other rules that a user would notice
+- An empty query finds nothing in any document. Its one reading is empty, so `match_whole` accepts
+  only an empty document.
+- A phrase in a rule doesn't hide the rules for its words. Given "new york" = "nyc" and
+  new → novel, the query "new york" also reads as "novel york".
+- A rule that leads back to the query's own phrase adds no edge.
+- Of two chains with the same weight, a part names the one with fewer rules.
+- Scores are floats. A product that's too small for one becomes 0 and still matches, and two readings
+  whose scores are equal only after rounding may rank either way round.

@@ -1,4 +1,109 @@
 # synonyms
 
-A Stet package that expands a query into a graph of equivalent phrasings, and matches documents
-against it. SPEC.md says what it's for, and NOTES.md has the rules that it keeps.
+A Stet package that expands a tokenized query into a graph of equivalent phrasings, and matches
+documents against it. Synonyms can be whole phrases, one-way and weighted, and they can overlap.
+Each match says which of the document's words stand for which of the query's.
+
+Add it to a project with `stet add PATH_TO_THIS_FOLDER search/synonyms`.
+
+```stet
+import search/synonyms { Rule, Thesaurus, words }
+
+fn main() {
+  thesaurus = Thesaurus.new([
+    Rule.two_way(["new york", "big apple", "nyc"]),
+    Rule.one_way("couch", ["sofa bed"], weight: 0.6),
+  ])
+
+  graph = thesaurus.expand(words("new york couch"))
+  for listing in ["cheap big apple sofa bed", "big york couch"] {
+    found = graph.find_best(words(listing)) else {
+      Console.print("{listing}: no match")
+      continue
+    }
+
+    Console.print("{listing}: {found.score}")
+    for part in found.parts {
+      Console.print("  {part.words.join(" ")} stands for {part.original.join(" ")}")
+    }
+  }
+}
+```
+```text
+cheap big apple sofa bed: 0.6
+  big apple stands for new york
+  sofa bed stands for couch
+big york couch: no match
+```
+
+[demo/main.stet](demo/main.stet) is a longer program, which also prints the graph. Build it with
+`stet build demo/main.stet -o tmp/demo`, and run `tmp/demo` or `tmp/demo red settee`.
+
+## Calls
+
+| Call | What it does |
+|-|-|
+| `Rule.one_way(from, [to, …], weight)` | A search for `from` also finds each `to`. The weight is above 0 and at most 1, which is the default. |
+| `Rule.two_way([phrase, …], weight)` | A search for any of the phrases also finds the others. |
+| `Rule { from, to, weight }` | The same, from lists of phrases that you've tokenized yourself. |
+| `Thesaurus.new(rules)` | Indexes the rules. It fails with the first one that has an empty side, an empty phrase or a bad weight. |
+| `Thesaurus.new(rules, :direct)` | The same, but rules don't chain. |
+| `thesaurus.expand(query)` | Returns the query's graph, which you can use for any number of documents. |
+| `graph.find_best(document)` | Returns the best match anywhere in the document, or none. |
+| `graph.find_all(document)` | Returns the best reading of every stretch that has one, by start and then end. They may overlap. |
+| `graph.match_whole(document)` | Returns the best reading of exactly these tokens, or none. |
+| `graph.edges_from(node)`, `graph.edge_count()` | Let you read the graph, as you would to query an index of your own. |
+
+Queries and documents are lists of tokens, which are compared exactly. So fold case and stem in the
+same way for rules, queries and documents. `words` only splits at ASCII whitespace.
+
+## How it reads a query
+
+- **The graph** has a node at each gap between the query's words, from 0 to `query.size`. Each word
+  has an edge, and so does each whole phrase that can stand for a run of words. A reading is a path
+  from the first node to the last.
+- **Rules chain.** Given couch → sofa and sofa → settee, couch finds settee, at the product of the
+  two weights. A rule applies to a run of the query's own words or to all of a substitute, and never
+  to a piece of a substitute. If several chains reach a phrase, the heaviest counts.
+- **A match** is a run of the document's words, with no gaps, that spells a reading of the whole
+  query. Its `score` is the product of its parts' weights, and the query's own words weigh 1. Ties go
+  to the fewest substitutions, then the leftmost match, and then the longest.
+- **A part** has its `words` and their `start` and `end` in the document, the `original` words and
+  their `query_start` and `query_end`, its `weight`, and the positions of the `rules` that it used.
+  Positions count from 0, and ends are exclusive.
+
+`find_best` and `match_whole` make one pass over the document, and try each edge at most once at each
+word. `find_all` makes a pass from each word that could start a match, until no reading is left, so
+on very repetitive text it's slower by a factor of the query's length. In test/scale.stet, indexing
+200,000 rules takes about 0.6 s, expanding a short query 4 µs, and searching a million ordinary
+words 20 ms.
+
+## What's proved
+
+These hold for all rules, queries and documents, of any call that returns. The claims are on the
+functions themselves and in [proved.stet](proved.stet).
+
+- The original wording is always a path, and no score is above 1. `match_whole` scores the query
+  itself at 1, and `find_best` returns a match that scores 1 from any document that contains it,
+  unless the query is empty.
+- Each part of a match is either the query's own words or a whole phrase that the rules it names lead
+  to, each followed forward. So a one-way rule never runs backward, and halves of synonyms never mix.
+- A match's parts cover the whole query and the matched words in order, with no gap or overlap, and
+  quote both correctly. Its score is the product of their weights.
+- If any path of the graph matches, `match_whole` finds a match, and no such path scores higher. The
+  same goes for `find_best`, unless the query is empty.
+- Expanding and matching always finish, even with circular rules.
+- `Thesaurus.new` accepts a list exactly when all of its rules are valid.
+
+## What's only tested
+
+These are compared with a slow model that lists every reading ([tests/model.tests](tests/model.tests)):
+
+- The graph has every substitute that the rules allow, once, at the weight of its best chain, and
+  `:direct` stops chains.
+- `find_all` misses no stretch, and gives each its best score.
+- Ties are broken as above.
+
+`words` and the two rule helpers have example tests. That nothing panics is tested and not proved.
+An index or a count that the compiler can't prove is checked at run time, as is the node that you
+pass to `edges_from`.
