@@ -6,23 +6,34 @@ import synonyms { Chaining, Match, Rule, Thesaurus }
 
 type Reading { words: List<Text>, score: F64, substitutions: Int }
 
-// Returns the best weight of each phrase that the rules let `original` be read as.
-fn model_substitutes(rules: [Rule], chaining: Chaining, original: [Text]) -> Map<List<Text>, F64> {
-  var weights = Map<List<Text>, F64>()
-  weights[original] = 1.0
+// The weight of a phrase's heaviest chain, and the fewest rules in any chain of that weight.
+type BestChain { weight: F64, length: Int }
+
+// Returns the best chain to each phrase that the rules let `original` be read as. Each round tries
+// the chains that are one rule longer.
+fn model_substitutes(
+  rules: [Rule],
+  chaining: Chaining,
+  original: [Text],
+) -> Map<List<Text>, BestChain> {
+  var best = Map<List<Text>, BestChain>()
+  best[original] = BestChain { weight: 1.0, length: 0 }
   rounds = if chaining is :chained { rules.size } else { 1 }
-  for _ in 0..rounds {
-    for phrase, weight in copy weights {
+  for length in 1..=rounds {
+    for phrase, chain in copy best {
       for rule in rules.filter(rule => rule.from.has(phrase)) {
+        weight = chain.weight * rule.weight
         for next in rule.to {
-          weights[next] = max(weights.get(next) else 0.0, weight * rule.weight)
+          if weight > (best.get(next)?.weight else -1.0) {
+            best[next] = BestChain { weight, length }
+          }
         }
       }
     }
   }
 
-  _ = weights.swap_remove(original)
-  weights
+  _ = best.swap_remove(original)
+  best
 }
 
 // Lists every way to cut the query into pieces, and keep or replace each piece.
@@ -36,10 +47,10 @@ fn model_readings(rules: [Rule], chaining: Chaining, query: [Text]) -> List<Read
         readings.push(Reading { ..head, words: head.words + query[cut..] })
       }
 
-      for phrase, weight in substitutes {
+      for phrase, chain in substitutes {
         readings.push(Reading {
           words: head.words + phrase,
-          score: head.score * weight,
+          score: head.score * chain.weight,
           substitutions: head.substitutions + 1,
         })
       }
@@ -62,26 +73,43 @@ fn outline(found: Match) -> Outline {
   Outline { start: found.start, end: found.end, score: found.score, substitutions }
 }
 
+// Checks that the rules in `ids` lead from `original` to `words`, have that weight, and are the
+// heaviest chain that does, and then the shortest.
+fn expect_best_chain(
+  thesaurus: Thesaurus,
+  original: [Text],
+  words: [Text],
+  ids: [Size],
+  weight: F64,
+) {
+  var reached: List<List<Text>> = [original], product = 1.0
+  for id in ids {
+    rule = thesaurus.rules[id]
+    expect reached.any(phrase => rule.from.has(phrase))
+    reached = rule.to
+    product *= rule.weight
+  }
+
+  expect reached.has(words) and weight == product
+  expect thesaurus.chaining is :chained or ids.size <= 1
+  if ids.is_empty() {
+    expect original.size == 1
+  } else {
+    expect model_substitutes(thesaurus.rules, thesaurus.chaining, original).get(words)
+      == BestChain { weight, length: ids.size }
+  }
+}
+
 // Checks a match's account of itself against the rules, the query and the document.
 fn expect_true_parts(found: Match, thesaurus: Thesaurus, query: [Text], document: [Text]) {
   var query_at = 0, at: Int = found.start, score = 1.0
   for part in found.parts {
     expect part.query_start == query_at and part.original == query[query_at..part.query_end]
     expect part.start == at and part.words == document[at..part.end]
-    expect thesaurus.chaining is :chained or part.rules.size <= 1
-
-    var reached: List<List<Text>> = [part.original], weight = 1.0
-    for id in part.rules {
-      rule = thesaurus.rules[id]
-      expect reached.any(phrase => rule.from.has(phrase))
-      reached = rule.to
-      weight *= rule.weight
-    }
-
-    expect reached.has(part.words) and part.weight == weight
+    expect_best_chain(thesaurus, part.original, part.words, part.rules, part.weight)
     query_at = part.query_end
     at = part.end
-    score *= weight
+    score *= part.weight
   }
 
   expect query_at == query.size and at == found.end and score == found.score
@@ -157,16 +185,50 @@ test "it agrees on a fixed set of cases, which have plenty of substitutes" {
   expect substituted > 500
 }
 
-test "a graph has one edge for each word and each substitute" (seed: u64, chaining: Chaining) {
+// Returns how many of the edges needed more than one rule.
+fn compare_graph_with_model(seed: u64, chaining: Chaining) -> Int {
   var rng = random.new(seed)
   rules = List.filled_by(rng.below(12), _ => random_rule(edit rng))
   query = random_words(edit rng, 8)
-  var expected: Int = query.size
-  for from in 0..query.size {
+  thesaurus = Thesaurus.new(rules, chaining)
+  graph = thesaurus.expand(query)
+  var edge_count = 0, chained = 0
+  for from, word in query {
+    var expected: List<(Int, List<Text>)> = [(from + 1, [word])]
     for to in from + 1..=query.size {
-      expected += model_substitutes(rules, chaining, query[from..to]).size
+      for phrase, _ in model_substitutes(rules, chaining, query[from..to]) {
+        expected.push((to, phrase))
+      }
     }
+
+    edges = graph.edges_from(from)
+    expect edges.map(edge => (Int(edge.to), copy edge.words)).sorted() == expected.sorted()
+    for edge in edges {
+      expect edge.from == from and edge.is_original() == edge.rules().is_empty()
+      expect_best_chain(thesaurus, query[from..edge.to], edge.words, edge.rules(), edge.weight)
+    }
+
+    edge_count += expected.size
+    chained += edges.count(edge => edge.rules().size > 1)
   }
 
-  expect Thesaurus.new(rules, chaining).expand(query).edge_count() == expected
+  expect graph.edge_count() == edge_count
+  chained
+}
+
+test "a graph has each word and each substitute once, by its best chain" (
+  seed: u64,
+  chaining: Chaining,
+) {
+  _ = compare_graph_with_model(seed, chaining)
+}
+
+test "so do a fixed set of graphs, which have plenty of chains" {
+  var chained = 0
+  for seed in 0..500 {
+    chained += compare_graph_with_model(u64(seed), :chained)
+    expect compare_graph_with_model(u64(seed), :direct) == 0
+  }
+
+  expect chained > 2_000
 }
