@@ -27,5 +27,6 @@
   new → novel, the query "new york" also reads as "novel york".
 - A rule that leads back to the query's own phrase adds no edge.
 - Of two chains with the same weight, a part names the one with fewer rules.
-- Scores are floats. A product that's too small for one becomes 0 and still matches, and two readings
-  whose scores are equal only after rounding may rank either way round.
+- Scores are floats, multiplied from left to right. A product that's too small for one becomes 0 and
+  still matches. Two readings, or two chains, that are equal only after rounding may rank either way
+  round: 0.9 × 0.8 × 0.7 is named ahead of 0.72 × 0.7, since 0.9 × 0.8 is just above 0.72.

@@ -86,6 +86,25 @@ test "a strong chain beats a weak rule, and a rule beats an equal chain" {
   expect expand(chain + [Rule.one_way("a", ["c"], 0.5)], "a")[1] == "0-1 c 0.5 [2]"
 }
 
+test "of two equal chains, the shorter is named, whichever is listed first" {
+  long = [Rule.one_way("a", ["b"]), Rule.one_way("b", ["c"], 0.9), Rule.one_way("c", ["z"], 0.6)]
+  short = [Rule.one_way("a", ["y"], 0.6), Rule.one_way("y", ["z"], 0.9)]
+  expect expand(long[..] + short, "a").has("0-1 z 0.54 [3, 4]")
+  expect expand(short[..] + long, "a").has("0-1 z 0.54 [0, 1]")
+}
+
+test "of two chains that rounding makes equal, the one that was heavier on the way is named" {
+  rules = [
+    Rule.one_way("a", ["b"], 0.9),
+    Rule.one_way("b", ["c"], 0.8),
+    Rule.one_way("a", ["c"], 0.72),
+    Rule.one_way("c", ["d"], 0.7),
+  ]
+
+  expect 0.9 * 0.8 * 0.7 == 0.72 * 0.7
+  expect expand(rules, "a")[1..] == ["0-1 c 0.7200000000000001 [0, 1]", "0-1 d 0.504 [0, 1, 3]"]
+}
+
 test "a rule doesn't rewrite a piece of a substitute" {
   rules = [Rule.one_way("couch", ["sofa bed"]), Rule.one_way("bed", ["cot"])]
   expect expand(rules, "couch") == ["0-1 sofa bed 1 [0]"]

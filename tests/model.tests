@@ -9,16 +9,11 @@ type Reading { words: List<Text>, score: F64, substitutions: Int }
 // The weight of a phrase's heaviest chain, and the fewest rules in any chain of that weight.
 type BestChain { weight: F64, length: Int }
 
-// Returns the best chain to each phrase that the rules let `original` be read as. Each round tries
-// the chains that are one rule longer.
-fn model_substitutes(
-  rules: [Rule],
-  chaining: Chaining,
-  original: [Text],
-) -> Map<List<Text>, BestChain> {
+// Returns the best chain of at most `rounds` rules to each phrase that `original` can be read as.
+// Each round tries the chains that are one rule longer.
+fn model_chains(rules: [Rule], rounds: Int, original: [Text]) -> Map<List<Text>, BestChain> {
   var best = Map<List<Text>, BestChain>()
   best[original] = BestChain { weight: 1.0, length: 0 }
-  rounds = if chaining is :chained { rules.size } else { 1 }
   for length in 1..=rounds {
     for phrase, chain in copy best {
       for rule in rules.filter(rule => rule.from.has(phrase)) {
@@ -34,6 +29,20 @@ fn model_substitutes(
 
   _ = best.swap_remove(original)
   best
+}
+
+fn model_substitutes(
+  rules: [Rule],
+  chaining: Chaining,
+  original: [Text],
+) -> Map<List<Text>, BestChain> {
+  model_chains(rules, if chaining is :chained { rules.size } else { 1 }, original)
+}
+
+// Whether one more multiplication could round two of these numbers to the same float. NOTES.md lets
+// such a tie go either way. It never excuses a wrong weight or score.
+fn may_round_to_a_tie(numbers: [F64]) -> Bool {
+  numbers.any(low => low < 1e-300 or numbers.any(high => low < high < low * (1.0 + 1e-12)))
 }
 
 // Lists every way to cut the query into pieces, and keep or replace each piece.
@@ -73,6 +82,12 @@ fn outline(found: Match) -> Outline {
   Outline { start: found.start, end: found.end, score: found.score, substitutions }
 }
 
+// Checks a match against the model's for the same stretch.
+fn expect_outline(found: Match, expected: Outline, readings: [Reading]) {
+  expect Outline { ..outline(found), substitutions: expected.substitutions } == expected
+  expect outline(found) == expected or may_round_to_a_tie(readings.map(reading => reading.score))
+}
+
 // Checks that the rules in `ids` lead from `original` to `words`, have that weight, and are the
 // heaviest chain that does, and then the shortest.
 fn expect_best_chain(
@@ -94,10 +109,23 @@ fn expect_best_chain(
   expect thesaurus.chaining is :chained or ids.size <= 1
   if ids.is_empty() {
     expect original.size == 1
-  } else {
-    expect model_substitutes(thesaurus.rules, thesaurus.chaining, original).get(words)
-      == BestChain { weight, length: ids.size }
+    return
   }
+
+  substitutes = model_substitutes(thesaurus.rules, thesaurus.chaining, original)
+  best = substitutes.get(words) else panic("the model doesn't read {original} as {words}")
+  expect weight == best.weight
+  expect ids.size == best.length
+    or may_round_to_a_tie(weights_on_the_way(thesaurus.rules, original))
+}
+
+fn weights_on_the_way(rules: [Rule], original: [Text]) -> List<F64> {
+  var weights = List<F64>()
+  for rounds in 1..=rules.size {
+    for _, chain in model_chains(rules, rounds, original) { weights.push(chain.weight) }
+  }
+
+  weights
 }
 
 // Checks a match's account of itself against the rules, the query and the document.
@@ -120,13 +148,27 @@ fn random_words(edit rng: random.Rng, most: Int) -> List<Text> {
   List.filled_by(1 + rng.below(most), _ => "w{rng.below(3)}")
 }
 
-// These weights multiply exactly, so the model and the package agree on what's a tie.
-const exact_weights = [1.0, 1.0, 0.75, 0.5, 0.25]
+type Weights = exact | everyday | tiny
 
-fn random_rule(edit rng: random.Rng) -> Rule {
+fn random_weight(edit rng: random.Rng, weights: Weights) -> F64 {
+  choices: List<F64> = match weights {
+    // These multiply without rounding, so no tie is ever excused.
+    :exact => [1.0, 1.0, 0.75, 0.5, 0.25]
+
+    // Their products depend on the order, and 0.9 × 0.8 is just above 0.72.
+    :everyday => [1.0, 0.9, 0.9, 0.8, 0.72, 0.7, 0.6]
+
+    // Their products lose digits, or become 0.
+    :tiny => [1.0, 0.9, 1e-160, 1e-200]
+  }
+
+  choices[rng.below(choices.size)]
+}
+
+fn random_rule(edit rng: random.Rng, weights: Weights) -> Rule {
   from = List.filled_by(1 + rng.below(2), _ => random_words(edit rng, 2))
   to = List.filled_by(1 + rng.below(2), _ => random_words(edit rng, 3))
-  weight = exact_weights[rng.below(exact_weights.size)]
+  weight = random_weight(edit rng, weights)
   if rng.below(3) == 0 {
     Rule { from: from + to, to: from + to, weight }
   } else {
@@ -135,9 +177,9 @@ fn random_rule(edit rng: random.Rng) -> Rule {
 }
 
 // Returns how many of the matches needed a substitute.
-fn compare_with_model(seed: u64, chaining: Chaining) -> Int {
+fn compare_with_model(seed: u64, chaining: Chaining, weights: Weights) -> Int {
   var rng = random.new(seed)
-  rules = List.filled_by(rng.below(6), _ => random_rule(edit rng))
+  rules = List.filled_by(rng.below(6), _ => random_rule(edit rng, weights))
   query = random_words(edit rng, 4)
   readings = model_readings(rules, chaining, query)
 
@@ -154,7 +196,7 @@ fn compare_with_model(seed: u64, chaining: Chaining) -> Int {
       if model_match(readings, document, start, end) is some(found) {
         expected.push(found)
         whole = graph.match_whole(stretch) else panic("the model reads {stretch}")
-        expect outline(whole) == Outline { ..found, start: 0, end: stretch.size }
+        expect_outline(whole, Outline { ..found, start: 0, end: stretch.size }, readings)
         expect_true_parts(whole, thesaurus, query, stretch)
       } else {
         expect graph.match_whole(stretch) is none
@@ -163,32 +205,40 @@ fn compare_with_model(seed: u64, chaining: Chaining) -> Int {
   }
 
   all = graph.find_all(document)
-  expect all.map(outline) == expected
-  for found in all { expect_true_parts(found, thesaurus, query, document) }
+  expect all.size == expected.size
+  for i, found in all {
+    expect_outline(found, expected[i], readings)
+    expect_true_parts(found, thesaurus, query, document)
+  }
 
   best = graph.find_best(document)
-  expect best.map(outline)
-    == expected.min_by(found => (-found.score, found.substitutions, found.start, -found.end))
+  winner = expected.min_by(found => (-found.score, found.substitutions, found.start, -found.end))
+  expect best?.score == winner?.score
+  expect best.map(outline) == winner or may_round_to_a_tie(readings.map(reading => reading.score))
   if best is some(found) { expect_true_parts(found, thesaurus, query, document) }
 
   expected.count(found => found.substitutions > 0)
 }
 
-test "the package agrees with the model" (seed: u64, chaining: Chaining) {
-  _ = compare_with_model(seed, chaining)
+test "the package agrees with the model" (seed: u64, chaining: Chaining, weights: Weights) {
+  _ = compare_with_model(seed, chaining, weights)
 }
 
 test "it agrees on a fixed set of cases, which have plenty of substitutes" {
   chaining = each(Chaining.all)
+  weights = each(Weights.all)
   var substituted = 0
-  for seed in 0..500 { substituted += compare_with_model(u64(seed), chaining) }
+  for seed in 0..500 {
+    substituted += compare_with_model(u64(seed), chaining, weights)
+  }
+
   expect substituted > 500
 }
 
 // Returns how many of the edges needed more than one rule.
-fn compare_graph_with_model(seed: u64, chaining: Chaining) -> Int {
+fn compare_graph_with_model(seed: u64, chaining: Chaining, weights: Weights) -> Int {
   var rng = random.new(seed)
-  rules = List.filled_by(rng.below(12), _ => random_rule(edit rng))
+  rules = List.filled_by(rng.below(12), _ => random_rule(edit rng, weights))
   query = random_words(edit rng, 8)
   thesaurus = Thesaurus.new(rules, chaining)
   graph = thesaurus.expand(query)
@@ -219,15 +269,17 @@ fn compare_graph_with_model(seed: u64, chaining: Chaining) -> Int {
 test "a graph has each word and each substitute once, by its best chain" (
   seed: u64,
   chaining: Chaining,
+  weights: Weights,
 ) {
-  _ = compare_graph_with_model(seed, chaining)
+  _ = compare_graph_with_model(seed, chaining, weights)
 }
 
 test "so do a fixed set of graphs, which have plenty of chains" {
+  weights = each(Weights.all)
   var chained = 0
   for seed in 0..500 {
-    chained += compare_graph_with_model(u64(seed), :chained)
-    expect compare_graph_with_model(u64(seed), :direct) == 0
+    chained += compare_graph_with_model(u64(seed), :chained, weights)
+    expect compare_graph_with_model(u64(seed), :direct, weights) == 0
   }
 
   expect chained > 2_000
