@@ -5,8 +5,11 @@ part of synonyms
 // Rules that were followed one after another, ending with `rule`. Chains share their beginnings, so
 // a run of n rules takes n links and not n².
 type Chain { previous: Frozen<Chain>?, rule: Size, length: Size, weight: Score }
+  claim @length == steps_of(@previous).size + 1
 
 fn Chain.new(take previous: Frozen<Chain>?, rule: Size, weight: Score) -> Chain {
+  proved require steps_of(previous).size < 1 << 48
+
   claim result.rule == rule and identical(result.previous, old previous)
 
   if previous is some(before) {

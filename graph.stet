@@ -91,4 +91,14 @@ fn Graph.may_start_with(self, word: Str) -> Bool {
   @nodes.first() is some(node) and node.index.has_first_word(word)
 }
 
-pub fn Graph.edge_count(self) -> Int { @nodes.sum(node => node.edges.size) }
+pub fn Graph.edge_count(self) -> Int {
+  claim result == @nodes.sum(node => node.edges.size)
+
+  // Each edge takes memory, which runs out long before an Int does.
+  var count = 0
+  for node in @nodes {
+    count = count.checked_add(node.edges.size) else out_of_memory()
+  }
+
+  count
+}

@@ -5,6 +5,9 @@
 
 pub module
 
+must not panic
+must terminate
+
 import ./phrase_index { PhraseIndex }
 
 part rules, chains, thesaurus, graph, walk, matches, match_specs, proofs/best, proofs/original

@@ -85,6 +85,7 @@ fn Thesaurus.substitutes(self, query: [Text], from: Size, to: Size) -> List<Edge
     chain = Frozen.of(best)
     for phrase in @rules[chain.rule].to {
       invariant agenda.is_for(@rules, query[from..to]) and agenda.work_left(@rules) == work
+      invariant chain.length <= agenda.used_rules.size
       invariant every edge in edges { edge.replaces(from, to, @rules, query) }
 
       prove leads(@rules, steps_of(chain), query[from..to], phrase)
@@ -101,8 +102,9 @@ fn Thesaurus.substitutes(self, query: [Text], from: Size, to: Size) -> List<Edge
 type Agenda { chains: Heap<Chain> = Heap(), used_rules: Set<Size> = Set() }
 
 spec fn Agenda.is_for(self, rules: [Rule], original: [Text]) -> Bool {
-  (every id in @used_rules { id < rules.size })
-    and every chain in @chains.items() { chain.applies_to(rules, original) }
+  (every id in @used_rules { id < rules.size }) and every chain in @chains.items() {
+    chain.applies_to(rules, original) and chain.length <= @used_rules.size
+  }
 }
 
 // How many more chains could come off the agenda.
@@ -113,6 +115,9 @@ spec fn Agenda.work_left(self, rules: [Rule]) -> Int {
 // Extends `previous`, which led to `phrase`, by each unused rule for that phrase. A rule has to be
 // for all of the phrase, since rewriting a piece would splice two synonyms together.
 fn Thesaurus.follow_rules(self, phrase: [Text], previous: Frozen<Chain>?, edit agenda: Agenda) {
+  proved require steps_of(previous).size <= agenda.used_rules.size
+
+  claim agenda.used_rules.size >= old agenda.used_rules.size
   claim agenda.work_left(@rules) == (old agenda).work_left(@rules)
   claim every original: Phrase {
     if (old agenda).is_for(@rules, original)

@@ -5,6 +5,7 @@ part of synonyms
 // A way from node 0 to `node` whose edges spell `document[start..end]`.
 type Trail { start: Size, end: Size, node: Size, score: Score, substitutions: Size, last: Step? }
   claim @substitutions > 0 or @score == 1.0
+  claim @substitutions <= @end
 
 // A trail's last edge, by its position among those that leave the node where `before` ends.
 type Step { before: Frozen<Trail>, edge: Size }
@@ -30,6 +31,8 @@ fn Trail.empty(at: Size) -> Trail {
 
 // The trail that goes on from `before` by an edge, which is at position `id` in its node.
 fn Trail.after(before: Frozen<Trail>, id: Size, edge: Edge) -> Trail {
+  proved require before.end + edge.words.size <= 1 << 48
+
   claim result.end == before.end + edge.words.size and result.node == edge.to
   claim result.score == before.score * edge.weight
 
