@@ -11,6 +11,7 @@ fn Chain.new(take previous: Frozen<Chain>?, rule: Size, weight: Score) -> Chain 
   proved require steps_of(previous).size < 1 << 48
 
   claim result.rule == rule and identical(result.previous, old previous)
+  claim result.weight == weight_after(old previous) * weight
 
   if previous is some(before) {
     Chain { rule, length: before.length + 1, weight: before.weight * weight, previous }
@@ -46,8 +47,14 @@ spec fn steps_of(chain: Frozen<Chain>?) -> [Size] {
   steps_of(link.previous) + [link.rule]
 }
 
-// Whether the rules before the last one lead from `original` to a phrase that the last one is for.
-spec fn Chain.applies_to(self, rules: [Rule], original: [Text]) -> Bool {
+spec fn weight_after(chain: Frozen<Chain>?) -> F64 { chain?.weight else 1.0 }
+
+// Whether the rules before the last one lead from `original` to a phrase that the last one is for,
+// and the chain has their weight and is no longer than the thesaurus allows.
+spec fn Chain.applies_to(self, thesaurus: Thesaurus, original: [Text]) -> Bool {
+  rules = thesaurus.rules
   @rule < rules.size
-    and any phrase in rules[@rule].from { leads(rules, steps_of(@previous), original, phrase) }
+    and (any phrase in rules[@rule].from { leads(rules, steps_of(@previous), original, phrase) })
+    and @weight == weight_of(rules, steps_of(@previous)) * rules[@rule].weight
+    and (thesaurus.chaining is :chained or @previous is none)
 }

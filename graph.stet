@@ -26,13 +26,14 @@ pub fn Edge.rules(self) -> List<Size> {
 // Whether this is the query's own word, and not a substitute.
 pub fn Edge.is_original(self) -> Bool { @chain is none }
 
-// Whether the rules that the edge names lead to its words from the ones that it stands for.
-pub spec fn Edge.follows(self, rules: [Rule], query: [Text]) -> Bool {
-  @from < @to <= query.size and leads(rules, steps_of(@chain), query[@from..@to], @words)
+// Whether the rules that the edge names let its words stand for the query's, at its weight.
+pub spec fn Edge.follows(self, thesaurus: Thesaurus, query: [Text]) -> Bool {
+  @from < @to <= query.size
+    and thesaurus.allows(steps_of(@chain), query[@from..@to], @words, @weight)
 }
 
-spec fn Edge.replaces(self, from: Int, to: Int, rules: [Rule], query: [Text]) -> Bool {
-  @from == from and @to == to and @follows(rules, query)
+spec fn Edge.replaces(self, from: Int, to: Int, thesaurus: Thesaurus, query: [Text]) -> Bool {
+  @from == from and @to == to and @follows(thesaurus, query)
 }
 
 // The edges that leave one node, and their positions in that list by their words.
@@ -70,9 +71,9 @@ spec fn Node.is_at(self, at: Int, query: [Text]) -> Bool {
     and first.weight == 1.0
 }
 
-pub spec fn Graph.follows(self, rules: [Rule]) -> Bool {
+pub spec fn Graph.follows(self, thesaurus: Thesaurus) -> Bool {
   every node in @nodes {
-    every edge in node.edges { edge.follows(rules, @query) }
+    every edge in node.edges { edge.follows(thesaurus, @query) }
   }
 }
 

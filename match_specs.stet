@@ -54,3 +54,11 @@ pub spec fn Graph.accepts(self, document: [Text], found: Match) -> Bool {
     and found.score == found.score_after(found.parts.size)
     and every part in found.parts { @has_part(part) }
 }
+
+// Whether the match is a reading of the query by the thesaurus's rules, with that reading's score.
+// This is what a match means, with no mention of a graph.
+pub spec fn Match.is_reading(self, thesaurus: Thesaurus, query: [Text], document: [Text]) -> Bool {
+  @lines_up(query, document) and @score == @score_after(@parts.size) and every part in @parts {
+    thesaurus.allows(part.rules, part.original, part.words, part.weight)
+  }
+}

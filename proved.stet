@@ -1,25 +1,18 @@
 // Laws about expanding a query and then matching with it, which don't mention the graph in between.
 // This file is only here for its proofs.
-import ./synonyms { Graph, Match, Rule, Thesaurus, leads, original_is_a_reading }
-
-// Whether the match accounts for each word of the query once, and each of its parts is a whole
-// phrase that the rules it names lead to from the words that it stands for.
-spec fn is_justified(found: Match, rules: [Rule], query: [Text], document: [Text]) -> Bool {
-  found.lines_up(query, document)
-    and every part in found.parts { leads(rules, part.rules, part.original, part.words) }
-}
+import ./synonyms { Graph, Match, Thesaurus, original_is_a_reading, weight_never_grows }
 
 pub proof fn matches_are_justified(thesaurus: Thesaurus, query: [Text], document: [Text]) {
   claim if thesaurus.expand(query).match_whole(document) returns some(found) {
-    is_justified(found, thesaurus.rules, query, document)
+    found.is_reading(thesaurus, query, document)
   }
 
   claim if thesaurus.expand(query).find_best(document) returns some(found) {
-    is_justified(found, thesaurus.rules, query, document)
+    found.is_reading(thesaurus, query, document)
   }
 
   claim if thesaurus.expand(query).find_all(document) returns matches {
-    every found in matches { is_justified(found, thesaurus.rules, query, document) }
+    every found in matches { found.is_reading(thesaurus, query, document) }
   }
 }
 
@@ -29,6 +22,41 @@ pub proof fn nothing_is_invented(thesaurus: Thesaurus, query: [Text], document: 
   claim if thesaurus.expand(query).find_best(document) returns some(found) {
     every part in found.parts {
       part.words == part.original or any rule in thesaurus.rules { rule.to.has(part.words) }
+    }
+  }
+}
+
+// The harm to rule out: an owner gives a doubtful rule a low weight, and it gets a better one
+// anyway.
+pub proof fn no_part_outweighs_its_rules(thesaurus: Thesaurus, query: [Text], document: [Text]) {
+  claim if thesaurus.expand(query).find_best(document) returns some(found) {
+    every part in found.parts {
+      every id in part.rules {
+        id < thesaurus.rules.size and part.weight <= thesaurus.rules[id].weight
+      }
+    }
+  }
+
+  if thesaurus.expand(query).find_best(document) returns some(found) {
+    prove every part in found.parts {
+      every id in part.rules {
+        id < thesaurus.rules.size and part.weight <= thesaurus.rules[id].weight
+      }
+    } by {
+      weight_never_grows(thesaurus, part.rules, part.original, part.words)
+    }
+  }
+}
+
+// The harm to rule out: an owner turns chaining off, and a search still finds a substitute that no
+// one rule gives.
+pub proof fn direct_rules_never_chain(thesaurus: Thesaurus, query: [Text], document: [Text]) {
+  require thesaurus.chaining is :direct
+
+  claim if thesaurus.expand(query).find_best(document) returns some(found) {
+    every part in found.parts {
+      part.words == part.original
+        or any rule in thesaurus.rules { rule.from.has(part.original) and rule.to.has(part.words) }
     }
   }
 }

@@ -73,3 +73,13 @@ pub spec fn leads(rules: [Rule], steps: [Size], original: [Text], substitute: [T
     and (any phrase in rules[last].to { phrase == substitute })
     and any phrase in rules[last].from { leads(rules, steps[..steps.size - 1], original, phrase) }
 }
+
+// The product of the weights of the rules at these positions, from the first to the last.
+pub spec fn weight_of(rules: [Rule], steps: [Size]) -> F64 {
+  last = steps.last() else return 1.0
+  if last < rules.size {
+    weight_of(rules, steps[..steps.size - 1]) * rules[last].weight
+  } else {
+    0.0
+  }
+}

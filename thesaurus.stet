@@ -24,6 +24,21 @@ spec fn files_only_from(triggers: PhraseIndex, rules: [Rule]) -> Bool {
   }
 }
 
+// Whether following `steps` lets `words` stand for `original`, at this weight. With no steps that's
+// a single word for itself, and with any it's another phrase.
+pub spec fn Thesaurus.allows(
+  self,
+  steps: [Size],
+  original: [Text],
+  words: [Text],
+  weight: F64,
+) -> Bool {
+  leads(@rules, steps, original, words)
+    and weight == weight_of(@rules, steps)
+    and (@chaining is :chained or steps.size <= 1)
+    and if steps.is_empty() { original.size == 1 } else { words != original }
+}
+
 // `rule` is the position of the first bad rule in the list, counting from 0.
 pub data InvalidRule { rule: Size, problem: Problem }
 
@@ -34,7 +49,9 @@ InvalidRule is Shown {
 pub fn Thesaurus.new(take rules: List<Rule>, chaining: Chaining = :chained) -> Thesaurus
     fails InvalidRule {
   claim succeeds == every rule in old rules { rule.is_valid() }
-  claim if succeeds { identical(result.rules, old rules) }
+  claim if succeeds {
+    identical(result.rules, old rules) and result.chaining == chaining
+  }
 
   var triggers = PhraseIndex.new()
   for id, rule in rules {
@@ -48,7 +65,7 @@ pub fn Thesaurus.new(take rules: List<Rule>, chaining: Chaining = :chained) -> T
 // Returns the graph of all the query's readings. It doesn't borrow the thesaurus or the query.
 pub fn Thesaurus.expand(self, query: [Text]) -> Graph {
   claim terminates
-  claim result.query == query and result.follows(@rules)
+  claim result.query == query and result.follows(self)
 
   var nodes = List<Node>()
   for from, word in query {
@@ -70,25 +87,28 @@ pub fn Thesaurus.expand(self, query: [Text]) -> Graph {
 fn Thesaurus.substitutes(self, query: [Text], from: Size, to: Size) -> List<Edge> {
   require from < to <= query.size
 
-  claim every edge in result { edge.replaces(from, to, @rules, query) }
+  claim every edge in result { edge.replaces(from, to, self, query) }
 
   var edges = List<Edge>(), seen = Set<Phrase>(), agenda = Agenda {}
   seen.add(query[from..to])
   @follow_rules(query[from..to], none, edit agenda)
   while agenda.chains.pop(Chain.beats) is some(best) {
-    invariant agenda.is_for(@rules, query[from..to])
-    invariant every edge in edges { edge.replaces(from, to, @rules, query) }
+    invariant agenda.is_for(self, query[from..to])
+    invariant every edge in edges { edge.replaces(from, to, self, query) }
+    invariant seen.has(query[from..to])
     decreases agenda.work_left(@rules)
 
     proof pigeonhole_in_range(agenda.used_rules.keys(), id => id, 0, @rules.size)
     spec work = agenda.work_left(@rules)
     chain = Frozen.of(best)
     for phrase in @rules[chain.rule].to {
-      invariant agenda.is_for(@rules, query[from..to]) and agenda.work_left(@rules) == work
+      invariant agenda.is_for(self, query[from..to]) and agenda.work_left(@rules) == work
+      invariant seen.has(query[from..to])
       invariant chain.length <= agenda.used_rules.size
-      invariant every edge in edges { edge.replaces(from, to, @rules, query) }
+      invariant every edge in edges { edge.replaces(from, to, self, query) }
 
       prove leads(@rules, steps_of(chain), query[from..to], phrase)
+      prove chain.weight == weight_of(@rules, steps_of(chain))
       if not seen.add(phrase) { continue }
       edges.push(Edge { from, to, words: phrase, weight: chain.weight, chain })
       if @chaining is :chained { @follow_rules(phrase, chain, edit agenda) }
@@ -101,9 +121,9 @@ fn Thesaurus.substitutes(self, query: [Text], from: Size, to: Size) -> List<Edge
 // The chains whose phrases haven't been visited yet, and every rule that has been put in a chain.
 type Agenda { chains: Heap<Chain> = Heap(), used_rules: Set<Size> = Set() }
 
-spec fn Agenda.is_for(self, rules: [Rule], original: [Text]) -> Bool {
-  (every id in @used_rules { id < rules.size }) and every chain in @chains.items() {
-    chain.applies_to(rules, original) and chain.length <= @used_rules.size
+spec fn Agenda.is_for(self, thesaurus: Thesaurus, original: [Text]) -> Bool {
+  (every id in @used_rules { id < thesaurus.rules.size }) and every chain in @chains.items() {
+    chain.applies_to(thesaurus, original) and chain.length <= @used_rules.size
   }
 }
 
@@ -116,17 +136,26 @@ spec fn Agenda.work_left(self, rules: [Rule]) -> Int {
 // for all of the phrase, since rewriting a piece would splice two synonyms together.
 fn Thesaurus.follow_rules(self, phrase: [Text], previous: Frozen<Chain>?, edit agenda: Agenda) {
   proved require steps_of(previous).size <= agenda.used_rules.size
+  proved require weight_after(previous) == weight_of(@rules, steps_of(previous))
+  proved require @chaining is :chained or previous is none
 
   claim agenda.used_rules.size >= old agenda.used_rules.size
   claim agenda.work_left(@rules) == (old agenda).work_left(@rules)
   claim every original: Phrase {
-    if (old agenda).is_for(@rules, original)
-        and leads(@rules, steps_of(previous), original, phrase) {
-      agenda.is_for(@rules, original)
+    if (old agenda).is_for(self, original) and leads(@rules, steps_of(previous), original, phrase) {
+      agenda.is_for(self, original)
     }
   }
 
   for id in @triggers.get(phrase) {
+    invariant agenda.used_rules.size >= old agenda.used_rules.size
+    invariant every original: Phrase {
+      if (old agenda).is_for(self, original)
+          and leads(@rules, steps_of(previous), original, phrase) {
+        agenda.is_for(self, original)
+      }
+    }
+
     if agenda.used_rules.add(id) {
       agenda.chains.push(Chain.new(previous, id, @rules[id].weight), Chain.beats)
     }
