@@ -56,5 +56,6 @@ spec fn Chain.applies_to(self, thesaurus: Thesaurus, original: [Text]) -> Bool {
   @rule < rules.size
     and (any phrase in rules[@rule].from { leads(rules, steps_of(@previous), original, phrase) })
     and @weight == weight_of(rules, steps_of(@previous)) * rules[@rule].weight
+    and @weight == weight_after(@previous) * rules[@rule].weight
     and (thesaurus.chaining is :chained or @previous is none)
 }

@@ -47,6 +47,23 @@ pub spec fn Graph.has_part(self, part: Part) -> Bool {
   }
 }
 
+// Whether the rules let the part's words stand for its stretch of the query.
+pub spec fn Thesaurus.allows_part(self, part: Part, query: [Text]) -> Bool {
+  part.query_start < part.query_end <= query.size
+    and @allows(part.rules, query[part.query_start..part.query_end], part.words, part.weight)
+}
+
+// Whether the graph has an edge that's at least as good as the part, for the same words.
+pub spec fn Graph.offers(self, part: Part) -> Bool {
+  part.query_start < @nodes.size and has_edge_for(@nodes[part.query_start].edges, part)
+}
+
+spec fn has_edge_for(edges: [Edge], part: Part) -> Bool {
+  any edge in edges {
+    edge.to == part.query_end and edge.words == part.words and edge.weight >= part.weight
+  }
+}
+
 // Whether the match is a path through the graph that spells its stretch of the document, and has
 // that path's score.
 pub spec fn Graph.accepts(self, document: [Text], found: Match) -> Bool {

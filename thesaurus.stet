@@ -16,11 +16,17 @@ pub type Thesaurus {
   triggers: PhraseIndex,
 }
   claim every rule in @rules { rule.is_valid() }
-  claim files_only_from(@triggers, @rules)
+  claim files_only_from(@triggers, @rules) and files_every_from(@triggers, @rules)
 
 spec fn files_only_from(triggers: PhraseIndex, rules: [Rule]) -> Bool {
   every phrase: Phrase {
     every id in triggers.get(phrase) { id < rules.size and rules[id].from.has(phrase) }
+  }
+}
+
+spec fn files_every_from(triggers: PhraseIndex, rules: [Rule]) -> Bool {
+  every id, rule in rules {
+    every phrase in rule.from { triggers.get(phrase).has(id) }
   }
 }
 
@@ -55,6 +61,8 @@ pub fn Thesaurus.new(take rules: List<Rule>, chaining: Chaining = :chained) -> T
 
   var triggers = PhraseIndex.new()
   for id, rule in rules {
+    invariant files_every_from(triggers, rules[..id])
+
     if rule.problem() is some(problem) { fail InvalidRule { rule: id, problem } }
     for phrase in rule.from { triggers.add(phrase, id) }
   }
@@ -66,14 +74,24 @@ pub fn Thesaurus.new(take rules: List<Rule>, chaining: Chaining = :chained) -> T
 pub fn Thesaurus.expand(self, query: [Text]) -> Graph {
   claim terminates
   claim result.query == query and result.follows(self)
+  claim every part: Part {
+    if @allows_part(part, query) { result.offers(part) }
+  }
 
   var nodes = List<Node>()
   for from, word in query {
+    invariant nodes.size == from
+    invariant every at, node in nodes { @has_all_edges(node.edges, query, at) }
+
     var edges: List<Edge> = [Edge { from, to: from + 1, words: [word], weight: 1.0, chain: none }]
-    for size in @triggers.prefix_sizes(query[from..]) {
+    sizes = @triggers.prefix_sizes(query[from..])
+    for i, size in sizes {
+      invariant every done in sizes[..i] { @has_all_substitutes(edges, query, from, from + done) }
+
       edges.append(@substitutes(query, from, from + size))
     }
 
+    proof other_phrases_have_no_substitutes(self, edges, query, from, sizes)
     nodes.push(Node.new(edges))
   }
 
@@ -88,76 +106,66 @@ fn Thesaurus.substitutes(self, query: [Text], from: Size, to: Size) -> List<Edge
   require from < to <= query.size
 
   claim every edge in result { edge.replaces(from, to, self, query) }
+  claim @has_all_substitutes(result, query, from, to)
 
-  var edges = List<Edge>(), seen = Set<Phrase>(), agenda = Agenda {}
+  var edges = List<Edge>()
+  var seen = Set<Phrase>()
+  var agenda = Agenda { original: proof_only(query[from..to]) }
   seen.add(query[from..to])
   @follow_rules(query[from..to], none, edit agenda)
-  while agenda.chains.pop(Chain.beats) is some(best) {
-    invariant agenda.is_for(self, query[from..to])
+  spec var weights = SpecMap<Phrase, F64>().with_entry(agenda.original, 1.0)
+  while agenda.next() is some(best) {
+    invariant agenda.is_for(self) and agenda.original == query[from..to]
     invariant every edge in edges { edge.replaces(from, to, self, query) }
-    invariant seen.has(query[from..to])
+    invariant records(weights, seen, edges, agenda.original)
+    invariant agenda.has_followed(self, weights) and agenda.has_delivered(@rules, weights, -1)
     decreases agenda.work_left(@rules)
 
     proof pigeonhole_in_range(agenda.used_rules.keys(), id => id, 0, @rules.size)
     spec work = agenda.work_left(@rules)
     chain = Frozen.of(best)
-    for phrase in @rules[chain.rule].to {
-      invariant agenda.is_for(self, query[from..to]) and agenda.work_left(@rules) == work
-      invariant seen.has(query[from..to])
-      invariant chain.length <= agenda.used_rules.size
+    for i, phrase in @rules[chain.rule].to {
+      invariant agenda.is_for(self) and agenda.original == query[from..to]
+      invariant agenda.work_left(@rules) == work and agenda.may_follow(chain)
       invariant every edge in edges { edge.replaces(from, to, self, query) }
+      invariant records(weights, seen, edges, agenda.original)
+      invariant agenda.has_followed(self, weights)
+        and agenda.has_delivered(@rules, weights, chain.rule)
+      invariant agenda.source(chain.rule) == weight_after(chain.previous)
+      invariant every k in 0..i { weights.has(@rules[chain.rule].to[k]) }
 
       prove leads(@rules, steps_of(chain), query[from..to], phrase)
       prove chain.weight == weight_of(@rules, steps_of(chain))
       if not seen.add(phrase) { continue }
       edges.push(Edge { from, to, words: phrase, weight: chain.weight, chain })
+      spec weights = weights.with_entry(phrase, chain.weight)
       if @chaining is :chained { @follow_rules(phrase, chain, edit agenda) }
     }
+
+    proof chain_is_delivered(self, agenda, weights, chain.value)
   }
 
+  proof no_substitute_is_missed(self, agenda, weights, seen, edges, query, from, to)
   edges
-}
-
-// The chains whose phrases haven't been visited yet, and every rule that has been put in a chain.
-type Agenda { chains: Heap<Chain> = Heap(), used_rules: Set<Size> = Set() }
-
-spec fn Agenda.is_for(self, thesaurus: Thesaurus, original: [Text]) -> Bool {
-  (every id in @used_rules { id < thesaurus.rules.size }) and every chain in @chains.items() {
-    chain.applies_to(thesaurus, original) and chain.length <= @used_rules.size
-  }
-}
-
-// How many more chains could come off the agenda.
-spec fn Agenda.work_left(self, rules: [Rule]) -> Int {
-  @chains.size + rules.size - @used_rules.size
 }
 
 // Extends `previous`, which led to `phrase`, by each unused rule for that phrase. A rule has to be
 // for all of the phrase, since rewriting a piece would splice two synonyms together.
 fn Thesaurus.follow_rules(self, phrase: [Text], previous: Frozen<Chain>?, edit agenda: Agenda) {
-  proved require steps_of(previous).size <= agenda.used_rules.size
+  proved require agenda.is_for(self) and agenda.may_follow(previous)
+  proved require leads(@rules, steps_of(previous), agenda.original, phrase)
   proved require weight_after(previous) == weight_of(@rules, steps_of(previous))
   proved require @chaining is :chained or previous is none
 
-  claim agenda.used_rules.size >= old agenda.used_rules.size
+  claim agenda.is_for(self) and agenda.has_added(old agenda, @triggers.get(phrase))
   claim agenda.work_left(@rules) == (old agenda).work_left(@rules)
-  claim every original: Phrase {
-    if (old agenda).is_for(self, original) and leads(@rules, steps_of(previous), original, phrase) {
-      agenda.is_for(self, original)
-    }
-  }
 
-  for id in @triggers.get(phrase) {
-    invariant agenda.used_rules.size >= old agenda.used_rules.size
-    invariant every original: Phrase {
-      if (old agenda).is_for(self, original)
-          and leads(@rules, steps_of(previous), original, phrase) {
-        agenda.is_for(self, original)
-      }
-    }
+  ids = @triggers.get(phrase)
+  for i, id in ids {
+    invariant agenda.is_for(self) and agenda.has_added(old agenda, ids[..i])
+    invariant agenda.work_left(@rules) == (old agenda).work_left(@rules)
 
-    if agenda.used_rules.add(id) {
-      agenda.chains.push(Chain.new(previous, id, @rules[id].weight), Chain.beats)
-    }
+    prove @rules[id].from.has(phrase)
+    agenda.add(previous, id, @rules[id].weight)
   }
 }
