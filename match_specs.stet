@@ -72,6 +72,13 @@ pub spec fn Graph.accepts(self, document: [Text], found: Match) -> Bool {
     and every part in found.parts { @has_part(part) }
 }
 
+// The same, except that a part may weigh less than its edge, as one by a weaker chain does.
+pub spec fn Graph.covers(self, document: [Text], found: Match) -> Bool {
+  found.lines_up(@query, document)
+    and found.score == found.score_after(found.parts.size)
+    and every part in found.parts { @offers(part) }
+}
+
 // Whether the match is a reading of the query by the thesaurus's rules, with that reading's score.
 // This is what a match means, with no mention of a graph.
 pub spec fn Match.is_reading(self, thesaurus: Thesaurus, query: [Text], document: [Text]) -> Bool {

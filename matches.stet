@@ -28,7 +28,7 @@ pub fn Graph.match_whole(self, document: [Text]) -> Match? {
   }
 
   claim every other: Match {
-    if @accepts(document, other) and other.start == 0 and other.end == document.size {
+    if @covers(document, other) and other.start == 0 and other.end == document.size {
       result is some(found) and found.score >= other.score
     }
   }
@@ -38,13 +38,13 @@ pub fn Graph.match_whole(self, document: [Text]) -> Match? {
   for at in 0..document.size {
     invariant at > 0 or walk.score_at(0, 0) == 1.0
     invariant every other: Match {
-      if @accepts(document, other) and other.start == 0 { walk.tracks(other, at) }
+      if @covers(document, other) and other.start == 0 { walk.tracks(other, at) }
     }
 
     spec before = walk
     _ = walk.advance(at)
     prove every other: Match {
-      if @accepts(document, other) and other.start == 0 { walk.tracks(other, at + 1) }
+      if @covers(document, other) and other.start == 0 { walk.tracks(other, at + 1) }
     } by {
       stays_on_track(before, walk, other, at)
     }
@@ -60,7 +60,7 @@ pub fn Graph.find_best(self, document: [Text]) -> Match? {
   claim terminates
   claim if result is some(found) { @accepts(document, found) }
   claim every other: Match {
-    if @accepts(document, other) and not @query.is_empty() {
+    if @covers(document, other) and not @query.is_empty() {
       result is some(found) and found.score >= other.score
     }
   }
@@ -68,7 +68,7 @@ pub fn Graph.find_best(self, document: [Text]) -> Match? {
   var walk = Walk { graph: self, document, last_start: document.size }, best: Trail? = none
   for at in 0..document.size + 1 {
     invariant every other: Match {
-      if @accepts(document, other) and not @query.is_empty() {
+      if @covers(document, other) and not @query.is_empty() {
         walk.tracks(other, at) and (at <= other.end or (best?.score else -1.0) >= other.score)
       }
     }
@@ -77,7 +77,7 @@ pub fn Graph.find_best(self, document: [Text]) -> Match? {
     spec before = walk
     finished = walk.advance(at)
     prove every other: Match {
-      if @accepts(document, other) and not @query.is_empty() {
+      if @covers(document, other) and not @query.is_empty() {
         walk.tracks(other, at + 1)
           and (at != other.end or (finished?.score else -1.0) >= other.score)
       }

@@ -16,6 +16,28 @@ pub proof fn matches_are_justified(thesaurus: Thesaurus, query: [Text], document
   }
 }
 
+// Whatever reading the rules allow, by any chains and however its phrases overlap with others, it's
+// matched at its score or better.
+pub proof fn no_reading_is_missed(
+  thesaurus: Thesaurus,
+  query: [Text],
+  document: [Text],
+  reading: Match,
+) {
+  require reading.is_reading(thesaurus, query, document)
+
+  claim if reading.start == 0 and reading.end == document.size {
+    thesaurus.expand(query).match_whole(document) is some(found) and found.score >= reading.score
+  }
+
+  claim if not query.is_empty() {
+    thesaurus.expand(query).find_best(document) is some(found) and found.score >= reading.score
+  }
+
+  prove every part in reading.parts { thesaurus.allows_part(part, query) }
+  prove thesaurus.expand(query).covers(document, reading)
+}
+
 // The harm to rule out: a search finds words that it didn't have, and that the owner never offered
 // as a whole, as with a phrase that's only on the left of a one-way rule, or is half of a synonym.
 pub proof fn nothing_is_invented(thesaurus: Thesaurus, query: [Text], document: [Text]) {

@@ -54,8 +54,9 @@ spec fn Walk.tracks(self, found: Match, at: Int) -> Bool {
 
 // One advance keeps a walk level with any reading, if it has a trail from where that one starts.
 proof fn stays_on_track(before: Walk, after: Walk, found: Match, at: Int) {
-  require after.graph.accepts(after.document, found), after.has_advanced(before, at)
-  require before.tracks(found, at), at != found.start or before.score_at(at, 0) == 1.0
+  require after.graph.covers(after.document, found), after.has_advanced(before, at)
+  require before.tracks(found, at), identical(before.graph, after.graph)
+  require at != found.start or before.score_at(at, 0) == 1.0
 
   claim after.tracks(found, at + 1)
 
@@ -65,20 +66,27 @@ proof fn stays_on_track(before: Walk, after: Walk, found: Match, at: Int) {
     }
   } by {
     prove before.score_at(at, part.query_start) >= found.score_after(k)
-    prove after.score_at(part.end, part.query_end)
-      >= before.score_at(at, part.query_start) * part.weight
-    product_keeps_order(before.score_at(at, part.query_start), found.score_after(k), part.weight)
+    prove every edge in after.graph.nodes[part.query_start].edges {
+      if edge.to == part.query_end and edge.words == part.words and edge.weight >= part.weight {
+        after.score_at(part.end, part.query_end) >= found.score_after(k + 1)
+      }
+    } by {
+      score = before.score_at(at, part.query_start)
+      prove after.score_at(part.end, part.query_end) >= score * edge.weight
+      product_keeps_order(score, found.score_after(k), edge.weight)
+      product_keeps_order(edge.weight, part.weight, found.score_after(k))
+    }
   }
 }
 
 // So the positions that `may_start_with` passes over begin no reading.
 proof fn can_start(graph: Graph, document: [Text], found: Match) {
-  require graph.accepts(document, found), not graph.query.is_empty()
+  require graph.covers(document, found), not graph.query.is_empty()
 
   claim found.start < document.size
   claim any edge in graph.nodes[0].edges { edge.words[0] == document[found.start] }
 
-  prove graph.has_part(found.parts[0]) and found.parts[0].quotes(graph.query, document)
+  prove graph.offers(found.parts[0]) and found.parts[0].quotes(graph.query, document)
 }
 
 proof fn product_keeps_order(high: F64, low: F64, weight: Score) {

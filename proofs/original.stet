@@ -7,7 +7,7 @@ pub proof fn original_is_a_reading(graph: Graph, document: [Text], start: Size) 
   require document[start..start + graph.query.size] == graph.query
 
   claim any found: Match {
-    graph.accepts(document, found)
+    graph.covers(document, found)
       and found.score == 1.0
       and found.start == start
       and found.end == start + graph.query.size
@@ -15,13 +15,13 @@ pub proof fn original_is_a_reading(graph: Graph, document: [Text], start: Size) 
 
   found = as_typed(graph.query, start)
   prove every k, part in found.parts {
-    graph.has_part(part) and part.quotes(graph.query, document)
+    graph.offers(part) and part.quotes(graph.query, document)
   } by {
     prove graph.nodes[k].is_at(k, graph.query)
   }
 
   prove every k in 0..=found.parts.size { found.score_after(k) == 1.0 }
-  prove graph.accepts(document, found)
+  prove graph.covers(document, found)
 }
 
 // The match that takes each of the query's words as it is.
