@@ -30,6 +30,17 @@ pub spec fn Match.score_after(self, k: Int) -> F64 {
   if 0 < k <= @parts.size { @score_after(k - 1) * @parts[k - 1].weight } else { 1.0 }
 }
 
+// Whether the match uses no rule, and so is the query's own wording.
+pub spec fn Match.is_as_typed(self) -> Bool {
+  every part in @parts { part.rules.is_empty() }
+}
+
+// Whether the match scores at least as well as the other, and isn't a substitute for the query's
+// own wording, which wins even at the same score.
+pub spec fn Match.is_as_good_as(self, other: Match) -> Bool {
+  @score >= other.score and (@is_as_typed() or not other.is_as_typed())
+}
+
 pub spec fn Part.quotes(self, query: [Text], document: [Text]) -> Bool {
   @query_start < @query_end <= query.size
     and @original == query[@query_start..@query_end]
@@ -60,7 +71,10 @@ pub spec fn Graph.offers(self, part: Part) -> Bool {
 
 spec fn has_edge_for(edges: [Edge], part: Part) -> Bool {
   any edge in edges {
-    edge.to == part.query_end and edge.words == part.words and edge.weight >= part.weight
+    edge.to == part.query_end
+      and edge.words == part.words
+      and edge.weight >= part.weight
+      and (edge.chain is none or not part.rules.is_empty())
   }
 }
 

@@ -29,14 +29,14 @@ pub fn Graph.match_whole(self, document: [Text]) -> Match? {
 
   claim every other: Match {
     if @covers(document, other) and other.start == 0 and other.end == document.size {
-      result is some(found) and found.score >= other.score
+      result is some(found) and found.is_as_good_as(other)
     }
   }
 
   var walk = Walk { graph: self, document, last_start: 0 }
   walk.offer(Trail.empty(0))
   for at in 0..document.size {
-    invariant at > 0 or walk.score_at(0, 0) == 1.0
+    invariant at > 0 or walk.is_as_typed_at(0, 0)
     invariant every other: Match {
       if @covers(document, other) and other.start == 0 { walk.tracks(other, at) }
     }
@@ -61,7 +61,7 @@ pub fn Graph.find_best(self, document: [Text]) -> Match? {
   claim if result is some(found) { @accepts(document, found) }
   claim every other: Match {
     if @covers(document, other) and not @query.is_empty() {
-      result is some(found) and found.score >= other.score
+      result is some(found) and found.is_as_good_as(other)
     }
   }
 
@@ -69,7 +69,9 @@ pub fn Graph.find_best(self, document: [Text]) -> Match? {
   for at in 0..document.size + 1 {
     invariant every other: Match {
       if @covers(document, other) and not @query.is_empty() {
-        walk.tracks(other, at) and (at <= other.end or (best?.score else -1.0) >= other.score)
+        walk.tracks(other, at)
+          and (at <= other.end
+            or ((best?.score else -1.0) >= other.score and not other.is_as_typed()))
       }
     }
 
@@ -79,7 +81,7 @@ pub fn Graph.find_best(self, document: [Text]) -> Match? {
     prove every other: Match {
       if @covers(document, other) and not @query.is_empty() {
         walk.tracks(other, at + 1)
-          and (at != other.end or (finished?.score else -1.0) >= other.score)
+          and (at != other.end or (finished is some(trail) and trail.is_as_good_as(other)))
       }
     } by {
       can_start(self, document, other)
@@ -124,6 +126,7 @@ fn Graph.explain(self, document: [Text], trail: Trail) -> Match {
 
   claim @accepts(document, result)
   claim result.start == trail.start and result.end == trail.end and result.score == trail.score
+  claim if trail.substitutions == 0 { result.is_as_typed() }
 
   var parts = List<Part>(), rest = trail
   spec var scores: [F64] = [trail.score]
@@ -134,6 +137,10 @@ fn Graph.explain(self, document: [Text], trail: Trail) -> Match {
     invariant every k, part in parts { scores[k] == scores[k + 1] * part.weight }
     invariant rest.is_sound(self, document) and rest.start == trail.start
     invariant every part in parts { part.quotes(@query, document) and @has_part(part) }
+    invariant if trail.substitutions == 0 {
+      rest.substitutions == 0 and every part in parts { part.rules.is_empty() }
+    }
+
     invariant every k, part in parts {
       if k == 0 {
         part.end == trail.end and part.query_end == trail.node

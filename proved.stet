@@ -27,11 +27,11 @@ pub proof fn no_reading_is_missed(
   require reading.is_reading(thesaurus, query, document)
 
   claim if reading.start == 0 and reading.end == document.size {
-    thesaurus.expand(query).match_whole(document) is some(found) and found.score >= reading.score
+    thesaurus.expand(query).match_whole(document) is some(found) and found.is_as_good_as(reading)
   }
 
   claim if not query.is_empty() {
-    thesaurus.expand(query).find_best(document) is some(found) and found.score >= reading.score
+    thesaurus.expand(query).find_best(document) is some(found) and found.is_as_good_as(reading)
   }
 
   prove every part in reading.parts { thesaurus.allows_part(part, query) }
@@ -83,10 +83,10 @@ pub proof fn direct_rules_never_chain(thesaurus: Thesaurus, query: [Text], docum
   }
 }
 
-// A Score is at most 1, so nothing beats the original wording.
+// A Score is at most 1, so nothing beats the original wording, and it wins a tie too.
 pub proof fn the_query_matches_itself(graph: Graph) {
   claim if graph.match_whole(graph.query) returns answer {
-    answer is some(found) and found.score == 1.0
+    answer is some(found) and found.score == 1.0 and found.is_as_typed()
   }
 
   original_is_a_reading(graph, graph.query, 0)
@@ -96,7 +96,25 @@ pub proof fn the_query_is_found_in_any_document(graph: Graph, document: [Text], 
   require not graph.query.is_empty(), start + graph.query.size <= document.size
   require document[start..start + graph.query.size] == graph.query
 
-  claim if graph.find_best(document) returns answer { answer is some(found) and found.score == 1.0 }
+  claim if graph.find_best(document) returns answer {
+    answer is some(found) and found.score == 1.0 and found.is_as_typed()
+  }
 
   original_is_a_reading(graph, document, start)
+}
+
+// The harm to rule out: a document has just what I typed, and I'm shown other words instead.
+pub proof fn my_own_words_are_shown(
+  thesaurus: Thesaurus,
+  query: [Text],
+  document: [Text],
+  start: Size,
+) {
+  require not query.is_empty(), start + query.size <= document.size
+  require document[start..start + query.size] == query
+
+  claim thesaurus.expand(query).find_best(document) is some(found)
+    and every part in found.parts { part.words == part.original }
+
+  original_is_a_reading(thesaurus.expand(query), document, start)
 }

@@ -23,6 +23,7 @@ spec fn Trail.is_sound(self, graph: Graph, document: [Text]) -> Bool {
     and before.end < @end
     and document[before.end..@end] == edge.words
     and @score == before.score * edge.weight
+    and @substitutions == before.substitutions + Int(edge.chain is not none)
 }
 
 fn Trail.empty(at: Size) -> Trail {
@@ -35,6 +36,7 @@ fn Trail.after(before: Frozen<Trail>, id: Size, edge: Edge) -> Trail {
 
   claim result.end == before.end + edge.words.size and result.node == edge.to
   claim result.score == before.score * edge.weight
+  claim result.substitutions == before.substitutions + Int(edge.chain is not none)
 
   Trail {
     start: before.start,
@@ -76,6 +78,7 @@ fn Walk.offer(edit self, take trail: Trail) {
   proved require trail.is_sound(@graph, @document) and trail.start <= @last_start
 
   claim @keeps_up_with(old self, -1) and @score_at(old trail.end, old trail.node) >= old trail.score
+  claim if old trail.substitutions == 0 { @is_as_typed_at(old trail.end, old trail.node) }
 
   edit rivals = @trails.get_or_insert(trail.end, Map())
   if rivals.get(trail.node) is some(rival) and not trail.beats(rival) { return }
@@ -93,6 +96,7 @@ fn Walk.advance(edit self, at: Size) -> Trail? {
   }
 
   claim (result?.score else -1.0) == (old self).score_at(at, @graph.query.size)
+  claim (result?.substitutions == 0) == (old self).is_as_typed_at(at, @graph.query.size)
   claim @has_advanced(old self, at)
 
   var arrived = try @trails.swap_remove(at)

@@ -1,4 +1,5 @@
-// The proof that a walk misses no reading, and never settles for a lower score.
+// The proof that a walk misses no reading, and never settles for a lower score, or for a
+// substitute in place of the query's own words.
 
 part of synonyms
 
@@ -13,10 +14,22 @@ spec fn Walk.score_at(self, end: Int, node: Int) -> F64 {
   }
 }
 
+// Whether there's a trail of the query's own words that ends at this position and node.
+spec fn Walk.is_as_typed_at(self, end: Int, node: Int) -> Bool {
+  @trails.get(end) is some(rivals) and rivals.get(node) is some(trail) and trail.substitutions == 0
+}
+
+spec fn Trail.is_as_good_as(self, other: Match) -> Bool {
+  @score >= other.score and (@substitutions == 0 or not other.is_as_typed())
+}
+
 // Whether the walk is doing at least as well as it was before, at each position after `at`.
 spec fn Walk.keeps_up_with(self, before: Walk, at: Int) -> Bool {
   every end: Size, node: Size {
-    end <= at or @score_at(end, node) >= before.score_at(end, node)
+    if end > at {
+      @score_at(end, node) >= before.score_at(end, node)
+        and (@is_as_typed_at(end, node) or not before.is_as_typed_at(end, node))
+    }
   }
 }
 
@@ -25,6 +38,7 @@ spec fn Walk.has_taken(self, trail: Trail, edge: Edge) -> Bool {
   end = trail.end + edge.words.size
   if end <= @document.size and @document[trail.end..end] == edge.words {
     @score_at(end, edge.to) >= trail.score * edge.weight
+      and if trail.substitutions == 0 and edge.chain is none { @is_as_typed_at(end, edge.to) }
   }
 }
 
@@ -48,6 +62,7 @@ spec fn Walk.tracks(self, found: Match, at: Int) -> Bool {
   every k, part in found.parts {
     if part.start < at <= part.end {
       @score_at(part.end, part.query_end) >= found.score_after(k + 1)
+        and if found.is_as_typed() { @is_as_typed_at(part.end, part.query_end) }
     }
   }
 }
@@ -56,7 +71,7 @@ spec fn Walk.tracks(self, found: Match, at: Int) -> Bool {
 proof fn stays_on_track(before: Walk, after: Walk, found: Match, at: Int) {
   require after.graph.covers(after.document, found), after.has_advanced(before, at)
   require before.tracks(found, at), identical(before.graph, after.graph)
-  require at != found.start or before.score_at(at, 0) == 1.0
+  require at != found.start or before.is_as_typed_at(at, 0)
 
   claim after.tracks(found, at + 1)
 
@@ -76,6 +91,12 @@ proof fn stays_on_track(before: Walk, after: Walk, found: Match, at: Int) {
       product_keeps_order(score, found.score_after(k), edge.weight)
       product_keeps_order(edge.weight, part.weight, found.score_after(k))
     }
+  }
+
+  prove every part in found.parts {
+    if part.start == at and found.is_as_typed() { after.is_as_typed_at(part.end, part.query_end) }
+  } by {
+    prove before.is_as_typed_at(at, part.query_start)
   }
 }
 

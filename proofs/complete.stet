@@ -204,7 +204,7 @@ proof fn other_phrases_have_no_substitutes(
   sizes: [Size],
 ) {
   require from < query.size, edges.size > 0
-  require edges[0].to == from + 1, edges[0].words == [query[from]], edges[0].weight == 1.0
+  require edges[0].to == from + 1, edges[0].words == [query[from]], edges[0].chain is none
   require every size in sizes {
     thesaurus.has_all_substitutes(edges, query, from, from + size)
   }

@@ -9,6 +9,7 @@ pub proof fn original_is_a_reading(graph: Graph, document: [Text], start: Size) 
   claim any found: Match {
     graph.covers(document, found)
       and found.score == 1.0
+      and found.is_as_typed()
       and found.start == start
       and found.end == start + graph.query.size
   }
