@@ -41,6 +41,20 @@ pub spec fn Match.is_as_good_as(self, other: Match) -> Bool {
   @score >= other.score and (@is_as_typed() or not other.is_as_typed())
 }
 
+// Whether one of the matches is for the same stretch as `other`, and at least as good.
+pub spec fn has_match_for(matches: [Match], other: Match) -> Bool {
+  any found in matches {
+    found.start == other.start and found.end == other.end and found.is_as_good_as(other)
+  }
+}
+
+// Whether the matches are sorted by start and then by end, with no stretch listed twice.
+pub spec fn are_in_order(matches: [Match]) -> Bool {
+  every i, later in matches {
+    every earlier in matches[..i] { (earlier.start, earlier.end) < (later.start, later.end) }
+  }
+}
+
 pub spec fn Part.quotes(self, query: [Text], document: [Text]) -> Bool {
   @query_start < @query_end <= query.size
     and @original == query[@query_start..@query_end]

@@ -33,7 +33,7 @@ pub fn Graph.match_whole(self, document: [Text]) -> Match? {
     }
   }
 
-  var walk = Walk { graph: self, document, last_start: 0 }
+  var walk = Walk { graph: self, document, first_start: 0, last_start: 0 }
   walk.offer(Trail.empty(0))
   for at in 0..document.size {
     invariant at > 0 or walk.is_as_typed_at(0, 0)
@@ -65,7 +65,8 @@ pub fn Graph.find_best(self, document: [Text]) -> Match? {
     }
   }
 
-  var walk = Walk { graph: self, document, last_start: document.size }, best: Trail? = none
+  var walk = Walk { graph: self, document, first_start: 0, last_start: document.size }
+  var best: Trail? = none
   for at in 0..document.size + 1 {
     invariant every other: Match {
       if @covers(document, other) and not @query.is_empty() {
@@ -101,20 +102,85 @@ pub fn Graph.find_best(self, document: [Text]) -> Match? {
 pub fn Graph.find_all(self, document: [Text]) -> List<Match> {
   claim terminates
   claim every found in result { @accepts(document, found) }
+  claim are_in_order(result)
+  claim @query.size > 0 or result.is_empty()
+  claim every other: Match {
+    if @covers(document, other) and not @query.is_empty() { has_match_for(result, other) }
+  }
 
   var matches = List<Match>()
   for start, word in document {
-    invariant every found in matches { @accepts(document, found) }
-
-    if not @may_start_with(word) { continue }
-
-    // Each start has its own walk, so that a better match can't hide one that ends where it does.
-    var walk = Walk { graph: self, document, last_start: start }
-    walk.offer(Trail.empty(start))
-    for at in start..document.size + 1 {
-      if walk.trails.is_empty() { break }
-      if walk.advance(at) is some(trail) { matches.push(@explain(document, trail)) }
+    invariant every found in matches { @accepts(document, found) and found.start < start }
+    invariant are_in_order(matches)
+    invariant every other: Match {
+      if @covers(document, other) and not @query.is_empty() and other.start < start {
+        has_match_for(matches, other)
+      }
     }
+
+    if @may_start_with(word) { matches.append(@find_from(document, start)) }
+  }
+
+  matches
+}
+
+// Returns the best reading of each stretch that begins at `start`, shortest first. Each start has
+// its own walk, so that a better match can't hide one that ends where it does.
+fn Graph.find_from(self, document: [Text], start: Size) -> List<Match> {
+  proved require start <= document.size
+
+  claim every found in result { @accepts(document, found) and found.start == start }
+  claim are_in_order(result)
+  claim every other: Match {
+    if @covers(document, other) and other.start == start { has_match_for(result, other) }
+  }
+
+  var matches = List<Match>()
+  var walk = Walk { graph: self, document, first_start: start, last_start: start }
+  walk.offer(Trail.empty(start))
+  prove every other: Match {
+    if @covers(document, other) and other.start == start {
+      walk.tracks(other, start) and start <= other.end
+    }
+  } by {
+    parts_move_forward(other, @query, document, other.parts.size)
+  }
+
+  for at in start..document.size + 1 {
+    invariant every found in matches {
+      @accepts(document, found) and found.start == start and found.end < at
+    }
+
+    invariant are_in_order(matches)
+    invariant at > start or walk.is_as_typed_at(start, 0)
+    invariant every other: Match {
+      if @covers(document, other) and other.start == start {
+        walk.tracks(other, at) and (at <= other.end or has_match_for(matches, other))
+      }
+    }
+
+    if walk.trails.is_empty() {
+      prove every other: Match {
+        if @covers(document, other) and other.start == start { other.end < at }
+      } by {
+        has_a_trail(walk, other, at)
+      }
+
+      break
+    }
+
+    spec before = walk
+    finished = walk.advance(at)
+    prove every other: Match {
+      if @covers(document, other) and other.start == start {
+        walk.tracks(other, at + 1)
+          and (at != other.end or (finished is some(trail) and trail.is_as_good_as(other)))
+      }
+    } by {
+      stays_on_track(before, walk, other, at)
+    }
+
+    if finished is some(trail) { matches.push(@explain(document, trail)) }
   }
 
   matches

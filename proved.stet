@@ -1,6 +1,8 @@
 // Laws about expanding a query and then matching with it, which don't mention the graph in between.
 // This file is only here for its proofs.
-import ./synonyms { Graph, Match, Thesaurus, original_is_a_reading, weight_never_grows }
+import ./synonyms {
+  Graph, Match, Thesaurus, has_match_for, original_is_a_reading, weight_never_grows,
+}
 
 pub proof fn matches_are_justified(thesaurus: Thesaurus, query: [Text], document: [Text]) {
   claim if thesaurus.expand(query).match_whole(document) returns some(found) {
@@ -32,6 +34,10 @@ pub proof fn no_reading_is_missed(
 
   claim if not query.is_empty() {
     thesaurus.expand(query).find_best(document) is some(found) and found.is_as_good_as(reading)
+  }
+
+  claim if not query.is_empty() {
+    has_match_for(thesaurus.expand(query).find_all(document), reading)
   }
 
   prove every part in reading.parts { thesaurus.allows_part(part, query) }
@@ -98,6 +104,13 @@ pub proof fn the_query_is_found_in_any_document(graph: Graph, document: [Text], 
 
   claim if graph.find_best(document) returns answer {
     answer is some(found) and found.score == 1.0 and found.is_as_typed()
+  }
+
+  claim any found in graph.find_all(document) {
+    found.start == start
+      and found.end == start + graph.query.size
+      and found.score == 1.0
+      and found.is_as_typed()
   }
 
   original_is_a_reading(graph, document, start)

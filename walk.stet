@@ -61,21 +61,25 @@ fn Trail.beats(self, other: Trail) -> Bool {
 type Walk {
   graph: read Graph,
   document: [Text],
-  last_start: Size,  // No trail starts later than this.
+
+  // Every trail starts between these two positions.
+  first_start: Size,
+  last_start: Size,
+
   trails: Map<Size, Map<Size, Trail>> = Map(),
 }
   claim every end, rivals in @trails {
     every node, trail in rivals {
       trail.end == end
         and trail.node == node
-        and trail.start <= @last_start
+        and @first_start <= trail.start <= @last_start
         and trail.is_sound(@graph, @document)
     }
   }
 
 // Keeps the trail, unless there's one as good that ends at the same position and node.
 fn Walk.offer(edit self, take trail: Trail) {
-  proved require trail.is_sound(@graph, @document) and trail.start <= @last_start
+  proved require trail.is_sound(@graph, @document) and @first_start <= trail.start <= @last_start
 
   claim @keeps_up_with(old self, -1) and @score_at(old trail.end, old trail.node) >= old trail.score
   claim if old trail.substitutions == 0 { @is_as_typed_at(old trail.end, old trail.node) }
@@ -90,7 +94,7 @@ fn Walk.offer(edit self, take trail: Trail) {
 fn Walk.advance(edit self, at: Size) -> Trail? {
   claim if result is some(trail) {
     trail.is_sound(@graph, @document)
-      and trail.start <= @last_start
+      and @first_start <= trail.start <= @last_start
       and trail.end == at
       and trail.node == @graph.query.size
   }
@@ -113,7 +117,7 @@ fn Walk.advance(edit self, at: Size) -> Trail? {
 
 // Offers a longer trail for each edge whose words all come next in the document.
 fn Walk.extend(edit self, trail: Frozen<Trail>) {
-  proved require trail.is_sound(@graph, @document) and trail.start <= @last_start
+  proved require trail.is_sound(@graph, @document) and @first_start <= trail.start <= @last_start
   proved require trail.node < @graph.nodes.size
 
   claim @keeps_up_with(old self, -1) and @has_extended(trail.value)

@@ -100,6 +100,34 @@ proof fn stays_on_track(before: Walk, after: Walk, found: Match, at: Int) {
   }
 }
 
+// So a walk that has run out of trails has no reading left to finish.
+proof fn has_a_trail(walk: Walk, found: Match, at: Int) {
+  require found.lines_up(walk.graph.query, walk.document), walk.tracks(found, at)
+
+  claim if found.start < at <= found.end { not walk.trails.is_empty() }
+
+  if found.start < at <= found.end {
+    some_part_spans(found, walk.graph.query, walk.document, at, found.parts.size)
+  }
+}
+
+proof fn parts_move_forward(found: Match, query: [Text], document: [Text], k: Int) {
+  require found.lines_up(query, document), 0 <= k <= found.parts.size
+
+  claim every i in 0..=k { found.start <= found.boundary(i) }
+
+  if k > 0 { parts_move_forward(found, query, document, k - 1) }
+}
+
+proof fn some_part_spans(found: Match, query: [Text], document: [Text], at: Int, k: Int) {
+  require found.lines_up(query, document), 0 <= k <= found.parts.size
+  require found.start < at <= found.boundary(k)
+
+  claim any part in found.parts { part.start < at <= part.end }
+
+  if at <= found.boundary(k - 1) { some_part_spans(found, query, document, at, k - 1) }
+}
+
 // So the positions that `may_start_with` passes over begin no reading.
 proof fn can_start(graph: Graph, document: [Text], found: Match) {
   require graph.covers(document, found), not graph.query.is_empty()
