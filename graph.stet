@@ -36,9 +36,18 @@ spec fn Edge.replaces(self, from: Int, to: Int, thesaurus: Thesaurus, query: [Te
   @from == from and @to == to and @follows(thesaurus, query)
 }
 
+// Whether no two of the edges have the same words and lead to the same node.
+pub spec fn are_distinct(edges: [Edge]) -> Bool {
+  every i in 0..edges.size {
+    every j in 0..i {
+      edges[j].to != edges[i].to or edges[j].words != edges[i].words
+    }
+  }
+}
+
 // The edges that leave one node, and their positions in that list by their words.
 type Node { edges: List<Edge>, index: PhraseIndex }
-  claim lists_only(@index, @edges)
+  claim are_distinct(@edges) and lists_only(@index, @edges)
   claim every id, edge in @edges { @index.get(edge.words).has(id) }
 
 spec fn lists_only(index: PhraseIndex, edges: [Edge]) -> Bool {
@@ -48,6 +57,8 @@ spec fn lists_only(index: PhraseIndex, edges: [Edge]) -> Bool {
 }
 
 fn Node.new(take edges: List<Edge>) -> Node {
+  proved require are_distinct(edges)
+
   claim identical(result.edges, old edges)
 
   var index = PhraseIndex.new()

@@ -9,6 +9,13 @@ pub type PhraseIndex {
   claim every phrase, _ in @ids {
     phrase.size > 0 and @sizes.get(phrase[0]) is some(sizes) and sizes.has(phrase.size)
   }
+  claim every _, sizes in @sizes { has_no_repeats(sizes) }
+
+spec fn has_no_repeats(sizes: [Size]) -> Bool {
+  every i in 0..sizes.size {
+    every j in 0..i { sizes[j] != sizes[i] }
+  }
+}
 
 pub fn PhraseIndex.new() -> PhraseIndex {
   claim every phrase: List<Text> { result.get(phrase).is_empty() }
@@ -41,6 +48,7 @@ pub fn PhraseIndex.has_first_word(self, word: Str) -> Bool {
 // Returns the size of each filed phrase that `words` starts with.
 pub fn PhraseIndex.prefix_sizes(self, words: [Text]) -> List<Size> {
   claim every size in result { 1 <= size <= words.size }
+  claim has_no_repeats(result)
   claim every size in 0..=words.size { result.has(size) or @get(words[..size]).is_empty() }
 
   first = words.first() else return []

@@ -1,7 +1,31 @@
 // Laws about expanding a query and then matching with it, which don't mention the graph in between.
 // This file is only here for its proofs.
 import ./synonyms {
-  Graph, Match, Thesaurus, has_match_for, original_is_a_reading, weight_never_grows,
+  Graph, Match, Thesaurus, Part, are_distinct, has_match_for, original_is_a_reading,
+  weight_never_grows,
+}
+
+// A caller who reads the graph for itself sees only what the rules allow, and sees it once. So the
+// edges number the sum of the alternatives, and not their product.
+pub proof fn edges_are_justified(thesaurus: Thesaurus, query: [Text], node: Size) {
+  require node <= query.size
+
+  claim are_distinct(thesaurus.expand(query).edges_from(node))
+  claim every edge in thesaurus.expand(query).edges_from(node) {
+    edge.from == node
+      and node < edge.to <= query.size
+      and thesaurus.allows(edge.rules(), query[node..edge.to], edge.words, edge.weight)
+      and edge.is_original() == edge.rules().is_empty()
+  }
+}
+
+// It also sees everything that they allow, at its best weight.
+pub proof fn no_edge_is_missed(thesaurus: Thesaurus, query: [Text], part: Part) {
+  require thesaurus.allows_part(part, query)
+
+  claim any edge in thesaurus.expand(query).edges_from(part.query_start) {
+    edge.to == part.query_end and edge.words == part.words and edge.weight >= part.weight
+  }
 }
 
 pub proof fn matches_are_justified(thesaurus: Thesaurus, query: [Text], document: [Text]) {

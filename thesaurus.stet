@@ -87,6 +87,10 @@ pub fn Thesaurus.expand(self, query: [Text]) -> Graph {
     sizes = @triggers.prefix_sizes(query[from..])
     for i, size in sizes {
       invariant every done in sizes[..i] { @has_all_substitutes(edges, query, from, from + done) }
+      invariant are_distinct(edges)
+      invariant every edge in edges {
+        (edge.to == from + 1 and edge.words == [word]) or sizes[..i].has(edge.to - from)
+      }
 
       edges.append(@substitutes(query, from, from + size))
     }
@@ -107,6 +111,7 @@ fn Thesaurus.substitutes(self, query: [Text], from: Size, to: Size) -> List<Edge
 
   claim every edge in result { edge.replaces(from, to, self, query) }
   claim @has_all_substitutes(result, query, from, to)
+  claim are_distinct(result) and every edge in result { edge.words != query[from..to] }
 
   var edges = List<Edge>()
   var seen = Set<Phrase>()
@@ -118,6 +123,8 @@ fn Thesaurus.substitutes(self, query: [Text], from: Size, to: Size) -> List<Edge
     invariant agenda.is_for(self) and agenda.original == query[from..to]
     invariant every edge in edges { edge.replaces(from, to, self, query) }
     invariant records(weights, seen, edges, agenda.original)
+    invariant are_distinct(edges)
+    invariant every edge in edges { seen.has(edge.words) and edge.words != query[from..to] }
     invariant agenda.has_followed(self, weights) and agenda.has_delivered(@rules, weights, -1)
     decreases agenda.work_left(@rules)
 
@@ -129,6 +136,8 @@ fn Thesaurus.substitutes(self, query: [Text], from: Size, to: Size) -> List<Edge
       invariant agenda.work_left(@rules) == work and agenda.may_follow(chain)
       invariant every edge in edges { edge.replaces(from, to, self, query) }
       invariant records(weights, seen, edges, agenda.original)
+      invariant are_distinct(edges)
+      invariant every edge in edges { seen.has(edge.words) and edge.words != query[from..to] }
       invariant agenda.has_followed(self, weights)
         and agenda.has_delivered(@rules, weights, chain.rule)
       invariant agenda.source(chain.rule) == weight_after(chain.previous)
