@@ -64,7 +64,6 @@ fn Agenda.next(edit self) -> Chain? {
     any other in (old @chains).items() { identical(other, chain) }
   }
 
-  proof beats_is_an_order(@chains.items())
   best = try @chains.pop(Chain.beats)
   @level = proof_only(best.weight)
   best

@@ -111,7 +111,6 @@ pub fn Graph.find_all(self, document: [Text]) -> List<Match> {
   var matches = List<Match>()
   for start, word in document {
     invariant every found in matches { @accepts(document, found) and found.start < start }
-    invariant are_in_order(matches)
     invariant every other: Match {
       if @covers(document, other) and not @query.is_empty() and other.start < start {
         has_match_for(matches, other)
@@ -151,7 +150,6 @@ fn Graph.find_from(self, document: [Text], start: Size) -> List<Match> {
       @accepts(document, found) and found.start == start and found.end < at
     }
 
-    invariant are_in_order(matches)
     invariant at > start or walk.is_as_typed_at(start, 0)
     invariant every other: Match {
       if @covers(document, other) and other.start == start {

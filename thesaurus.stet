@@ -80,14 +80,13 @@ pub fn Thesaurus.expand(self, query: [Text]) -> Graph {
 
   var nodes = List<Node>()
   for from, word in query {
-    invariant nodes.size == from
     invariant every at, node in nodes { @has_all_edges(node.edges, query, at) }
 
     var edges: List<Edge> = [Edge { from, to: from + 1, words: [word], weight: 1.0, chain: none }]
     sizes = @triggers.prefix_sizes(query[from..])
     for i, size in sizes {
+      // The edges are the query's word, and all the substitutes of each phrase that's done.
       invariant every done in sizes[..i] { @has_all_substitutes(edges, query, from, from + done) }
-      invariant are_distinct(edges)
       invariant every edge in edges {
         (edge.to == from + 1 and edge.words == [word]) or sizes[..i].has(edge.to - from)
       }

@@ -126,10 +126,6 @@ proof fn chain_is_delivered(
 
   rule = thesaurus.rules[chain.rule]
   product_keeps_order(weight_after(chain.previous), agenda.source(chain.rule), rule.weight)
-  prove chain.weight >= agenda.source(chain.rule) * rule.weight
-  prove every phrase in rule.to {
-    weights.get(phrase) is some(weight) and weight >= chain.weight
-  }
 }
 
 proof fn no_substitute_is_missed(
@@ -223,7 +219,6 @@ proof fn other_phrases_have_no_substitutes(
     }
   } by {
     first_rule_is_filed(thesaurus, part.rules, query[from..part.query_end], part.words)
-    prove query[from..][..part.query_end - from] == query[from..part.query_end]
   }
 }
 

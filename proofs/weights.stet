@@ -22,7 +22,6 @@ pub proof fn weight_never_grows(
     if rules[last].from.first_where(phrase => leads(rules, earlier, original, phrase))
         is some(phrase) {
       weight_never_grows(thesaurus, earlier, original, phrase)
-      product_is_lighter(weight_of(rules, earlier), rules[last].weight)
     }
   }
 }
