@@ -80,30 +80,53 @@ words 20 ms.
 
 ## What's proved
 
-These hold for all rules, queries and documents, of any call that returns. The claims are on the
-functions themselves and in [proved.stet](proved.stet).
+These hold for all rules, queries and documents. The claims are on the functions themselves and in
+[proved.stet](proved.stet), and [match_specs.stet](match_specs.stet) defines a reading.
 
-- The original wording is always a path, and no score is above 1. `match_whole` scores the query
-  itself at 1, and `find_best` returns a match that scores 1 from any document that contains it,
-  unless the query is empty.
-- Each part of a match is either the query's own words or a whole phrase that the rules it names lead
-  to, each followed forward. So a one-way rule never runs backward, and halves of synonyms never mix.
-- A match's parts cover the whole query and the matched words in order, with no gap or overlap, and
-  quote both correctly. Its score is the product of their weights.
-- If any path of the graph matches, `match_whole` finds a match, and no such path scores higher. The
-  same goes for `find_best`, unless the query is empty.
-- Expanding and matching always finish, even with circular rules.
-- `Thesaurus.new` accepts a list exactly when all of its rules are valid.
+- **What you typed matches, and wins.** No score is above 1. `match_whole` scores the query itself
+  at 1. If a document contains the query, and it isn't empty, `find_best` returns a match that
+  scores 1, and `find_all` has one for each place where it appears. Those matches use no rule, even
+  where a substitute of weight 1 would tie.
+- **Nothing is invented.** Each edge, and each part of a match, is either one of the query's own
+  words or a whole phrase that the rules it names lead to, each followed forward. So a one-way rule
+  never runs backward, and halves of synonyms never mix. Under `:direct`, it names at most one rule.
+- **Weights come from the rules.** An edge's or a part's weight is the product of the weights of the
+  rules that it names, and a match's score is the product of its parts' weights. These are products
+  of floats, from left to right, with their rounding.
+- **A match explains itself truly.** Its parts cover the whole query and the matched words in order,
+  with no gap or overlap, and quote both correctly.
+- **The graph has every substitute that the rules allow, once,** at the weight of its heaviest
+  chain. So its edges number the sum of the alternatives, and not their product.
+- **No reading is missed.** Take any reading that the rules allow, by any chains. If it's the whole
+  document, `match_whole` finds a match that scores at least as well. If it's anywhere in the
+  document, and the query isn't empty, so does `find_best`, and `find_all` has such a match for that
+  very stretch. `find_all` lists each stretch once, by start and then end.
+- **Every call finishes,** even with circular rules, **and none panics** if its arguments are as
+  below.
+- `Thesaurus.new` accepts a list exactly when all of its rules are valid, and keeps them as given.
+
+The proofs start from `Rule` records and lists of tokens. They don't limit time or memory, and a
+program can still run out of memory.
+
+## What's checked at run time
+
+`edges_from` panics unless its node is from 0 to `query.size`. If you build a `Match` or a `Part`
+yourself, its score or weight has to be from 0 to 1.
 
 ## What's only tested
 
-These are compared with a slow model that lists every reading ([tests/model.tests](tests/model.tests)):
+The other ties are compared with a slow model that lists every reading
+([tests/model.tests](tests/model.tests)):
 
-- The graph has every substitute that the rules allow, once, at the weight of its best chain, and
-  `:direct` stops chains.
-- `find_all` misses no stretch, and gives each its best score.
-- Ties are broken as above.
+- Of two matches with the same score that both use rules, the one with fewer substitutions wins.
+- After that, `find_best` takes the leftmost, and then the longest.
+- Of two chains with the same weight, an edge or a part names the shorter.
 
-`words` and the two rule helpers have example tests. That nothing panics is tested and not proved.
-An index or a count that the compiler can't prove is checked at run time, as is the node that you
-pass to `edges_from`.
+The model also checks the graph and every match, with weights that multiply exactly, that round
+(such as 0.9 and 0.6) and that underflow. Weights and scores have to agree to the bit. A tie may go
+either way only in a case where rounding could have made one.
+
+Example tests cover `words`, the rules that `Rule.one_way` and `Rule.two_way` build, which rule and
+problem a refusal names, and that `find_best` finds nothing for an empty query.
+[test/scale.stet](test/scale.stet) checks the answers for large and hostile inputs, and prints their
+times.
