@@ -101,6 +101,7 @@ These hold for all rules, queries and documents. The claims are on the functions
   document, `match_whole` finds a match that scores at least as well. If it's anywhere in the
   document, and the query isn't empty, so does `find_best`, and `find_all` has such a match for that
   very stretch. `find_all` lists each stretch once, by start and then end.
+- **An empty query finds nothing,** with `find_best` or `find_all`.
 - **Every call finishes,** even with circular rules, **and none panics** if its arguments are as
   below.
 - `Thesaurus.new` accepts a list exactly when all of its rules are valid, and keeps them as given.
@@ -126,7 +127,7 @@ The model also checks the graph and every match, with weights that multiply exac
 (such as 0.9 and 0.6) and that underflow. Weights and scores have to agree to the bit. A tie may go
 either way only in a case where rounding could have made one.
 
-Example tests cover `words`, the rules that `Rule.one_way` and `Rule.two_way` build, which rule and
-problem a refusal names, and that `find_best` finds nothing for an empty query.
+Example tests cover `words`, the rules that `Rule.one_way` and `Rule.two_way` build, and which rule
+and problem a refusal names.
 [test/scale.stet](test/scale.stet) checks the answers for large and hostile inputs, and prints their
 times.

@@ -59,17 +59,20 @@ pub fn Graph.match_whole(self, document: [Text]) -> Match? {
 pub fn Graph.find_best(self, document: [Text]) -> Match? {
   claim terminates
   claim if result is some(found) { @accepts(document, found) }
+  claim @query.size > 0 or result is none
   claim every other: Match {
     if @covers(document, other) and not @query.is_empty() {
       result is some(found) and found.is_as_good_as(other)
     }
   }
 
+  if @query.is_empty() { return none }
+
   var walk = Walk { graph: self, document, first_start: 0, last_start: document.size }
   var best: Trail? = none
   for at in 0..document.size + 1 {
     invariant every other: Match {
-      if @covers(document, other) and not @query.is_empty() {
+      if @covers(document, other) {
         walk.tracks(other, at)
           and (at <= other.end
             or ((best?.score else -1.0) >= other.score and not other.is_as_typed()))
@@ -80,7 +83,7 @@ pub fn Graph.find_best(self, document: [Text]) -> Match? {
     spec before = walk
     finished = walk.advance(at)
     prove every other: Match {
-      if @covers(document, other) and not @query.is_empty() {
+      if @covers(document, other) {
         walk.tracks(other, at + 1)
           and (at != other.end or (finished is some(trail) and trail.is_as_good_as(other)))
       }
