@@ -42,6 +42,7 @@ pub fn Rule.two_way(phrases: [Str], weight: F64 = 1.0) -> Rule {
 // Returns why the rule can't be used, or none if it can.
 pub fn Rule.problem(self) -> Problem? {
   claim (result is none) == @is_valid()
+  claim if result is some(problem) { @has_problem(problem) }
 
   if @from.is_empty() or @to.is_empty() { return :no_phrases }
 
@@ -63,6 +64,15 @@ pub spec fn Rule.is_valid(self) -> Bool {
     and 0.0 < @weight <= 1.0
     and (every phrase in @from { phrase.size > 0 })
     and every phrase in @to { phrase.size > 0 }
+}
+
+// Whether this is a true thing to tell the rule's owner. A rule may have several problems.
+pub spec fn Rule.has_problem(self, problem: Problem) -> Bool {
+  match problem {
+    :no_phrases => @from.size == 0 or @to.size == 0
+    :empty_phrase => any phrase in @from + @to { phrase.size == 0 }
+    :weight_out_of_range => not 0.0 < @weight <= 1.0
+  }
 }
 
 // Whether following `steps`, which are positions in `rules`, can turn one phrase into the other.

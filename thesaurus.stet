@@ -59,6 +59,12 @@ pub fn Thesaurus.new(take rules: List<Rule>, chaining: Chaining = :chained) -> T
     identical(result.rules, old rules) and result.chaining == chaining
   }
 
+  claim if fails InvalidRule { rule: first, problem } {
+    first < (old rules).size
+      and (old rules)[first].has_problem(problem)
+      and every rule in (old rules)[..first] { rule.is_valid() }
+  }
+
   var triggers = PhraseIndex.new()
   for id, rule in rules {
     invariant files_every_from(triggers, rules[..id])
