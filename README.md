@@ -104,11 +104,13 @@ These hold for all rules, queries and documents. The claims are on the functions
 - **An empty query finds nothing,** with `find_best` or `find_all`.
 - **Every call finishes,** even with circular rules, **and none panics** if its arguments are as
   below.
+- `Rule.one_way` and `Rule.two_way` keep your weight, and put each of your phrases on the sides
+  that they should, and on no other.
 - `Thesaurus.new` accepts a list exactly when all of its rules are valid, and keeps them as given.
   A refusal names the first bad rule, and a problem that it really has.
 
-The proofs start from `Rule` records and lists of tokens. They don't limit time or memory, and a
-program can still run out of memory.
+The proofs start from lists of tokens, so how `words` splits a text is only tested. They don't limit
+time or memory, and a program can still run out of memory.
 
 ## What's checked at run time
 
@@ -128,6 +130,6 @@ The model also checks the graph and every match, with weights that multiply exac
 (such as 0.9 and 0.6) and that underflow. Weights and scores have to agree to the bit. A tie may go
 either way only in a case where rounding could have made one.
 
-Example tests cover `words`, and the rules that `Rule.one_way` and `Rule.two_way` build.
+Example tests cover `words`.
 [test/scale.stet](test/scale.stet) checks the answers for large and hostile inputs, and prints their
 times.

@@ -1,8 +1,8 @@
 // Laws about expanding a query and then matching with it, which don't mention the graph in between.
 // This file is only here for its proofs.
 import ./synonyms {
-  Graph, Match, Thesaurus, Part, are_distinct, has_match_for, original_is_a_reading,
-  weight_never_grows,
+  Graph, Match, Rule, Thesaurus, Part, are_distinct, has_match_for, leads, original_is_a_reading,
+  weight_never_grows, words,
 }
 
 // A caller who reads the graph for itself sees only what the rules allow, and sees it once. So the
@@ -75,6 +75,25 @@ pub proof fn nothing_is_invented(thesaurus: Thesaurus, query: [Text], document: 
     every part in found.parts {
       part.words == part.original or any rule in thesaurus.rules { rule.to.has(part.words) }
     }
+  }
+}
+
+// The harm to rule out: an owner writes a one-way rule, and a search for one of its answers finds
+// the phrase that it started from, or another of its answers.
+pub proof fn one_way_never_runs_backward(
+  from: Str,
+  to: [Str],
+  weight: F64,
+  steps: [Size],
+  original: [Text],
+  substitute: [Text],
+) {
+  require leads([Rule.one_way(from, to, weight)], steps, original, substitute)
+
+  claim original == words(from) or substitute == original
+
+  if not steps.is_empty() {
+    one_way_never_runs_backward(from, to, weight, steps[..steps.size - 1], original, words(from))
   }
 }
 

@@ -30,13 +30,24 @@ pub fn words(text: Str) -> Phrase { text.words().map(word => copy word) }
 // A search for `from` also finds each of `to`, but not the other way around. Each phrase is split
 // by `words`.
 pub fn Rule.one_way(from: Str, to: [Str], weight: F64 = 1.0) -> Rule {
+  claim result.from == [words(from)] and are_split_from(result.to, to)
+  claim identical(result.weight, weight)
+
   Rule { from: [words(from)], to: to.map(words), weight }
 }
 
 // A search for any of the phrases also finds all the others. Each phrase is split by `words`.
 pub fn Rule.two_way(phrases: [Str], weight: F64 = 1.0) -> Rule {
+  claim are_split_from(result.from, phrases) and are_split_from(result.to, phrases)
+  claim identical(result.weight, weight)
+
   group = phrases.map(words)
   Rule { from: group, to: group, weight }
+}
+
+// Whether there's one phrase for each text, with that text's words.
+pub spec fn are_split_from(phrases: [Phrase], texts: [Str]) -> Bool {
+  phrases.size == texts.size and every i, text in texts { phrases[i] == words(text) }
 }
 
 // Returns why the rule can't be used, or none if it can.
