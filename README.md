@@ -130,6 +130,6 @@ The model also checks the graph and every match, with weights that multiply exac
 (such as 0.9 and 0.6) and that underflow. Weights and scores have to agree to the bit. A tie may go
 either way only in a case where rounding could have made one.
 
-Example tests cover `words`.
+`words` is tested on generated texts, and on every character up to Unicode's last space.
 [test/scale.stet](test/scale.stet) checks the answers for large and hostile inputs, and prints their
 times.
