@@ -64,19 +64,28 @@ same way for rules, queries and documents. `words` only splits at ASCII whitespa
   from the first node to the last.
 - **Rules chain.** Given couch → sofa and sofa → settee, couch finds settee, at the product of the
   two weights. A rule applies to a run of the query's own words or to all of a substitute, and never
-  to a piece of a substitute. If several chains reach a phrase, the heaviest counts.
+  to a piece of a substitute. If several chains reach a phrase, the heaviest counts, even over a
+  lighter rule for that very pair. Chains have no limit, and join any rules that share a phrase, so
+  apple = fruit and apple = mac let fruit find mac. Use `:direct` if your words have several senses.
 - **A match** is a run of the document's words, with no gaps, that spells a reading of the whole
-  query. Its `score` is the product of its parts' weights, and the query's own words weigh 1. Ties go
-  to the fewest substitutions, then the leftmost match, and then the longest.
+  query. Its `score` is the product of its parts' weights, and the query's own words weigh 1. Ties
+  go to the fewest substitutions, then the leftmost match, and then the longest.
+- **Scores round,** since they're floats. 0.9 × 0.8 is just above 0.72, and so beats it. Two
+  readings or chains that are equal only after rounding may rank either way round. A score that's
+  too small for a float, as after 1,075 substitutions at 0.5, becomes 0, and ties with any other
+  that does.
 - **A part** has its `words` and their `start` and `end` in the document, the `original` words and
   their `query_start` and `query_end`, its `weight`, and the positions of the `rules` that it used.
   Positions count from 0, and ends are exclusive.
 
-`find_best` and `match_whole` make one pass over the document, and try each edge at most once at each
-word. `find_all` makes a pass from each word that could start a match, until no reading is left, so
-on very repetitive text it's slower by a factor of the query's length. In test/scale.stet, indexing
-200,000 rules takes about 0.6 s, expanding a short query 4 µs, and searching a million ordinary
-words 20 ms.
+`find_best` and `match_whole` make one pass over the document, and try each edge at most once at
+each word. `find_all` makes a pass from each word that could start a match, until no reading is
+left, so on very repetitive text it's slower by a factor of the query's length. In test/scale.stet,
+indexing 200,000 rules takes about 0.6 s, expanding a short query 4 µs, and searching a million
+ordinary words 20 ms. Those rules share no phrases. With rules that do, `expand` takes time and
+memory for every phrase that a chain reaches, at each word of the query. Given 50,000 random groups
+of three out of 100,000 words, that's 76,000 edges, 0.17 s and 30 MB a word, so limit the length of
+a query.
 
 ## What's proved
 
@@ -120,15 +129,14 @@ yourself, its score or weight has to be from 0 to 1.
 ## What's only tested
 
 The other ties are compared with a slow model that lists every reading
-([tests/model.tests](tests/model.tests)):
+([tests/model.tests](tests/model.tests)). Unless rounding made the tie:
 
 - Of two matches with the same score that both use rules, the one with fewer substitutions wins.
 - After that, `find_best` takes the leftmost, and then the longest.
 - Of two chains with the same weight, an edge or a part names the shorter.
 
 The model also checks the graph and every match, with weights that multiply exactly, that round
-(such as 0.9 and 0.6) and that underflow. Weights and scores have to agree to the bit. A tie may go
-either way only in a case where rounding could have made one.
+(such as 0.9 and 0.6) and that underflow. Weights and scores have to agree to the bit.
 
 `words` is tested on generated texts, and on every character up to Unicode's last space.
 [test/scale.stet](test/scale.stet) checks the answers for large and hostile inputs, and prints their
