@@ -10,5 +10,5 @@ must terminate
 
 import ./phrase_index { PhraseIndex }
 
-part rules, chains, agenda, thesaurus, graph, walk, matches, match_specs
+part rules, chains, agenda, thesaurus, graph, allowance, walk, matches, match_specs
 part proofs/weights, proofs/complete, proofs/best, proofs/original
