@@ -57,3 +57,16 @@ pub fn Allowance.new(
 
   allowance
 }
+
+// Allows no extra words. It's what a search uses if it isn't given an allowance.
+pub fn Allowance.strict() -> Allowance {
+  claim result.limit == 0
+
+  Allowance { limit: 0, weight: 1.0, free: Set(), barriers: Set() }
+}
+
+// Returns what the word weighs as an extra word, or none if it can't be one.
+fn Allowance.weigh(self, word: Str) -> Score? {
+  if @barriers.has(word) { return none }
+  if @free.has(word) { 1.0 } else { @weight }
+}

@@ -2,9 +2,12 @@
 
 part of synonyms
 
-// Says that `document[start..end]` is a reading of the whole query. Its score is the product of its
-// parts' weights.
-pub data Match { start: Size, end: Size, score: Score, parts: List<Part> }
+// Says that `document[start..end]` is a reading of the whole query, with `extras` between its
+// parts. Its score is the product of the weights of both, in the document's order.
+pub data Match { start: Size, end: Size, score: Score, parts: List<Part>, extras: List<Extra> = [] }
+
+// Says that a match passed over `word`, which is `document[position]`.
+pub data Extra { word: Text, position: Size, weight: Score }
 
 // Says that `words`, which are `document[start..end]`, stand for `original`, which is
 // `query[query_start..query_end]`. `rules` has the positions of the rules that lead from the
@@ -20,8 +23,13 @@ pub data Part {
   rules: List<Size>,
 }
 
-// Returns the best reading that spells exactly these words, from the first to the last.
-pub fn Graph.match_whole(self, document: [Text]) -> Match? {
+// Returns the best reading that spells exactly these words, from the first to the last. Even here,
+// extra words lie only between parts.
+pub fn Graph.match_whole(
+  self,
+  document: [Text],
+  allowance: Allowance = Allowance.strict(),
+) -> Match? {
   claim terminates
   claim if result is some(found) {
     @accepts(document, found) and found.start == 0 and found.end == document.size
@@ -33,7 +41,7 @@ pub fn Graph.match_whole(self, document: [Text]) -> Match? {
     }
   }
 
-  var walk = Walk { graph: self, document, first_start: 0, last_start: 0 }
+  var walk = Walk { graph: self, document, allowance, first_start: 0, last_start: 0 }
   walk.offer(Trail.empty(0))
   for at in 0..document.size {
     invariant at > 0 or walk.is_as_typed_at(0, 0)
@@ -54,9 +62,13 @@ pub fn Graph.match_whole(self, document: [Text]) -> Match? {
 }
 
 // Returns the best match anywhere in the document. Of those with the same score, that's the one
-// with the fewest substitutions, then the leftmost, and then the longest. An empty query finds
-// nothing.
-pub fn Graph.find_best(self, document: [Text]) -> Match? {
+// with the fewest extra words, then the fewest substitutions, then the leftmost, and then the
+// longest. An empty query finds nothing.
+pub fn Graph.find_best(
+  self,
+  document: [Text],
+  allowance: Allowance = Allowance.strict(),
+) -> Match? {
   claim terminates
   claim if result is some(found) { @accepts(document, found) }
   claim @query.size > 0 or result is none
@@ -68,7 +80,7 @@ pub fn Graph.find_best(self, document: [Text]) -> Match? {
 
   if @query.is_empty() { return none }
 
-  var walk = Walk { graph: self, document, first_start: 0, last_start: document.size }
+  var walk = Walk { graph: self, document, allowance, first_start: 0, last_start: document.size }
   var best: Trail? = none
   for at in 0..document.size + 1 {
     invariant every other: Match {
@@ -93,7 +105,7 @@ pub fn Graph.find_best(self, document: [Text]) -> Match? {
     }
 
     trail = finished else continue
-    if trail.substitutions == 0 { return @explain(document, trail) }  // Nothing later can beat it.
+    if trail.is_as_typed() { return @explain(document, trail) }  // Nothing later can beat it.
     if not (best is some(rival) and rival.beats(trail)) { best = trail }
   }
 
@@ -102,7 +114,11 @@ pub fn Graph.find_best(self, document: [Text]) -> Match? {
 
 // Returns the best reading of each stretch of the document that has one, in order of start and then
 // of end. Matches may overlap. An empty query finds nothing.
-pub fn Graph.find_all(self, document: [Text]) -> List<Match> {
+pub fn Graph.find_all(
+  self,
+  document: [Text],
+  allowance: Allowance = Allowance.strict(),
+) -> List<Match> {
   claim terminates
   claim every found in result { @accepts(document, found) }
   claim are_in_order(result)
@@ -120,7 +136,7 @@ pub fn Graph.find_all(self, document: [Text]) -> List<Match> {
       }
     }
 
-    if @may_start_with(word) { matches.append(@find_from(document, start)) }
+    if @may_start_with(word) { matches.append(@find_from(document, allowance, start)) }
   }
 
   matches
@@ -128,7 +144,7 @@ pub fn Graph.find_all(self, document: [Text]) -> List<Match> {
 
 // Returns the best reading of each stretch that begins at `start`, shortest first. Each start has
 // its own walk, so that a better match can't hide one that ends where it does.
-fn Graph.find_from(self, document: [Text], start: Size) -> List<Match> {
+fn Graph.find_from(self, document: [Text], allowance: Allowance, start: Size) -> List<Match> {
   proved require start <= document.size
 
   claim every found in result { @accepts(document, found) and found.start == start }
@@ -138,7 +154,7 @@ fn Graph.find_from(self, document: [Text], start: Size) -> List<Match> {
   }
 
   var matches = List<Match>()
-  var walk = Walk { graph: self, document, first_start: start, last_start: start }
+  var walk = Walk { graph: self, document, allowance, first_start: start, last_start: start }
   walk.offer(Trail.empty(start))
   prove every other: Match {
     if @covers(document, other) and other.start == start {
@@ -195,7 +211,7 @@ fn Graph.explain(self, document: [Text], trail: Trail) -> Match {
   claim result.start == trail.start and result.end == trail.end and result.score == trail.score
   claim if trail.substitutions == 0 { result.is_as_typed() }
 
-  var parts = List<Part>(), rest = trail
+  var parts = List<Part>(), extras = List<Extra>(), rest = trail
   spec var scores: [F64] = [trail.score]
   while rest.last is some(step) {
     invariant scores.size == parts.size + 1
@@ -224,24 +240,31 @@ fn Graph.explain(self, document: [Text], trail: Trail) -> Match {
 
     decreases rest.end
 
-    edge = @nodes[step.before.node].edges[step.edge]
-    parts.push(Part {
-      words: document[step.before.end..rest.end],
-      start: step.before.end,
-      end: rest.end,
-      original: @query[edge.from..edge.to],
-      query_start: edge.from,
-      query_end: edge.to,
-      weight: edge.weight,
-      rules: edge.rules(),
-    })
+    at = step.before.end
+    match step.move {
+      :extra(weight) => extras.push(Extra { word: document[at], position: at, weight })
+      :edge(id) => {
+        edge = @nodes[step.before.node].edges[id]
+        parts.push(Part {
+          words: document[at..rest.end],
+          start: at,
+          end: rest.end,
+          original: @query[edge.from..edge.to],
+          query_start: edge.from,
+          query_end: edge.to,
+          weight: edge.weight,
+          rules: edge.rules(),
+        })
+      }
+    }
 
     rest = step.before.value
     spec scores = scores + [rest.score]
   }
 
   parts.reverse()
-  found = Match { start: trail.start, end: trail.end, score: trail.score, parts }
+  extras.reverse()
+  found = Match { start: trail.start, end: trail.end, score: trail.score, parts, extras }
   proof scores_multiply(found, scores, found.parts.size)
   found
 }

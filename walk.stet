@@ -2,13 +2,23 @@
 
 part of synonyms
 
-// A way from node 0 to `node` whose edges spell `document[start..end]`.
-type Trail { start: Size, end: Size, node: Size, score: Score, substitutions: Size, last: Step? }
-  claim @substitutions > 0 or @score == 1.0
+// A way from node 0 to `node` whose edges and extra words spell `document[start..end]`.
+type Trail {
+  start: Size,
+  end: Size,
+  node: Size,
+  score: Score,
+  extras: ExtraCount,
+  substitutions: Size,
+  last: Step?,
+}
+  claim @substitutions > 0 or @extras > 0 or @score == 1.0
   claim @substitutions <= @end
 
-// A trail's last edge, by its position among those that leave the node where `before` ends.
-type Step { before: Frozen<Trail>, edge: Size }
+// How a trail goes on from `before`: by the edge at this position among those that leave its node,
+// or by staying at that node and passing over a word of this weight.
+type Step { before: Frozen<Trail>, move: Move }
+type Move = edge(Size) | extra(Score)
 
 // Whether the trail is what it says it is, all the way back to its start.
 spec fn Trail.is_sound(self, graph: Graph, document: [Text]) -> Bool {
@@ -16,7 +26,8 @@ spec fn Trail.is_sound(self, graph: Graph, document: [Text]) -> Bool {
   step = @last else return @start == @end and @node == 0 and @score == 1.0 and @substitutions == 0
   before = step.before
   node = graph.nodes.get(before.node) else return false
-  edge = node.edges.get(step.edge) else return false
+  :edge(id) = step.move else return false
+  edge = node.edges.get(id) else return false
   before.is_sound(graph, document)
     and before.start == @start
     and edge.to == @node
@@ -27,7 +38,7 @@ spec fn Trail.is_sound(self, graph: Graph, document: [Text]) -> Bool {
 }
 
 fn Trail.empty(at: Size) -> Trail {
-  Trail { start: at, end: at, node: 0, score: 1.0, substitutions: 0, last: none }
+  Trail { start: at, end: at, node: 0, score: 1.0, extras: 0, substitutions: 0, last: none }
 }
 
 // The trail that goes on from `before` by an edge, which is at position `id` in its node.
@@ -43,50 +54,81 @@ fn Trail.after(before: Frozen<Trail>, id: Size, edge: Edge) -> Trail {
     end: before.end + edge.words.size,
     node: edge.to,
     score: before.score * edge.weight,
+    extras: before.extras,
     substitutions: before.substitutions + Int(not edge.is_original()),
-    last: Step { before, edge: id },
+    last: Step { before, move: :edge(id) },
   }
 }
 
-// The higher score wins, and then the fewer substitutions, so that the original wording beats even
-// a substitute at full weight. After that, the earlier start wins.
-fn Trail.beats(self, other: Trail) -> Bool {
-  if @score != other.score { return @score > other.score }
-  (@substitutions, @start) < (other.substitutions, other.start)
+// The trail that goes on from `before` by taking the next word as an extra one.
+fn Trail.after_extra(before: Frozen<Trail>, weight: Score) -> Trail {
+  proved require before.end < 1 << 48 and before.extras < max_limit
+
+  Trail {
+    start: before.start,
+    end: before.end + 1,
+    node: before.node,
+    score: before.score * weight,
+    extras: before.extras + 1,
+    substitutions: before.substitutions,
+    last: Step { before, move: :extra(weight) },
+  }
 }
 
-// The trails that are under way, by where they end in the document and then by their node. Two that
-// agree on both can go on in just the same ways, so only the better is kept. That's why a walk
-// doesn't take time for each of the graph's paths.
+// Whether the trail is the query's own words, with nothing between them.
+fn Trail.is_as_typed(self) -> Bool { @substitutions == 0 and @extras == 0 }
+
+// The higher score wins, then the fewer extra words, and then the fewer substitutions, so that the
+// original wording beats even a free word or a substitute at full weight. After that, the earlier
+// start wins.
+fn Trail.beats(self, other: Trail) -> Bool {
+  if @score != other.score { return @score > other.score }
+  (@extras, @substitutions, @start) < (other.extras, other.substitutions, other.start)
+}
+
+// What decides how a trail can go on: its node, and how many extra words it has used. A better
+// score can't make up for more of those, since the limit may stop that trail later.
+type State { node: Size, extras: ExtraCount }
+
+// Nothing goes on from the last node, so all the trails that reach it share one state.
+fn Graph.state_at(self, node: Size, extras: ExtraCount) -> State {
+  State { node, extras: if node == @query.size { 0 } else { extras } }
+}
+
+// The trails that are under way, by where they end in the document and then by their state. Two
+// that agree on both can go on in just the same ways, so only the better is kept. That's why a walk
+// doesn't take time for each of the graph's paths, or for each way to choose the extra words.
 type Walk {
   graph: read Graph,
   document: [Text],
+  allowance: read Allowance,
 
   // Every trail starts between these two positions.
   first_start: Size,
   last_start: Size,
 
-  trails: Map<Size, Map<Size, Trail>> = Map(),
+  trails: Map<Size, Map<State, Trail>> = Map(),
 }
   claim every end, rivals in @trails {
-    every node, trail in rivals {
+    every state, trail in rivals {
       trail.end == end
-        and trail.node == node
+        and state == @graph.state_at(trail.node, trail.extras)
         and @first_start <= trail.start <= @last_start
         and trail.is_sound(@graph, @document)
     }
   }
 
-// Keeps the trail, unless there's one as good that ends at the same position and node.
+// Keeps the trail, unless there's one as good that ends at the same position and state.
 fn Walk.offer(edit self, take trail: Trail) {
   proved require trail.is_sound(@graph, @document) and @first_start <= trail.start <= @last_start
 
   claim @keeps_up_with(old self, -1) and @score_at(old trail.end, old trail.node) >= old trail.score
   claim if old trail.substitutions == 0 { @is_as_typed_at(old trail.end, old trail.node) }
 
+  state = @graph.state_at(trail.node, trail.extras)
   edit rivals = @trails.get_or_insert(trail.end, Map())
-  if rivals.get(trail.node) is some(rival) and not trail.beats(rival) { return }
-  rivals[trail.node] = trail
+  if rivals.get(state) is some(rival) and not trail.beats(rival) { return }
+  rivals[state] = trail
 }
 
 // Extends each trail that ends at `at`, and returns the one that has reached the last node there,
@@ -104,15 +146,26 @@ fn Walk.advance(edit self, at: Size) -> Trail? {
   claim @has_advanced(old self, at)
 
   var arrived = try @trails.swap_remove(at)
-  finished = arrived.swap_remove(@graph.query.size)
+  finished = arrived.swap_remove(@graph.state_at(@graph.query.size, 0))
   for _, trail in arrived {
     invariant @keeps_up_with(old self, at)
-    invariant every node, done in arrived { _rest.has(node) or @has_extended(done) }
+    invariant every state, done in arrived { _rest.has(state) or @has_extended(done) }
 
-    @extend(Frozen.of(trail))
+    before = Frozen.of(trail)
+    @extend(before)
+    @pass_over(before)
   }
 
   finished
+}
+
+// Offers a trail that takes the next word as an extra one, if that's allowed. A trail at node 0 has
+// no part yet, and one at the last node is never extended, so the word lies between two parts.
+fn Walk.pass_over(edit self, trail: Frozen<Trail>) {
+  if trail.extras >= @allowance.limit or trail.node == 0 { return }
+  word = @document.get(trail.end) else return
+  weight = @allowance.weigh(word) else return
+  @offer(Trail.after_extra(trail, weight))
 }
 
 // Offers a longer trail for each edge whose words all come next in the document.

@@ -7,7 +7,7 @@ part of synonyms
 spec fn Walk.score_at(self, end: Int, node: Int) -> F64 {
   claim -1.0 <= result <= 1.0
 
-  if @trails.get(end) is some(rivals) and rivals.get(node) is some(trail) {
+  if @trails.get(end) is some(rivals) and rivals.get(State { node, extras: 0 }) is some(trail) {
     trail.score
   } else {
     -1.0
@@ -16,7 +16,9 @@ spec fn Walk.score_at(self, end: Int, node: Int) -> F64 {
 
 // Whether there's a trail of the query's own words that ends at this position and node.
 spec fn Walk.is_as_typed_at(self, end: Int, node: Int) -> Bool {
-  @trails.get(end) is some(rivals) and rivals.get(node) is some(trail) and trail.substitutions == 0
+  @trails.get(end) is some(rivals)
+    and rivals.get(State { node, extras: 0 }) is some(trail)
+    and trail.substitutions == 0
 }
 
 spec fn Trail.is_as_good_as(self, other: Match) -> Bool {
