@@ -1,10 +1,19 @@
 // Compares the package with a slow model that lists every reading of a query. The model is written
-// from the spec and the README, and calls nothing in the package.
+// from the spec, the README and NOTES.md, and calls nothing in the package.
 
 import random
-import synonyms { Chaining, Match, Rule, Thesaurus }
+import synonyms { Allowance, Chaining, Match, Rule, Thesaurus }
 
-type Reading { words: List<Text>, score: F64, substitutions: Int }
+// One of the query's words, or a whole substitute.
+type Piece { words: List<Text>, weight: F64 }
+type Reading { pieces: List<Piece>, substitutions: Int }
+
+// An allowance, as its caller gave it.
+type Terms { limit: Int = 0, weight: F64 = 0.8, free: List<Text> = [], barriers: List<Text> = [] }
+
+fn Terms.weight_of(self, word: Str) -> F64 {
+  if @free.has(word) { 1.0 } else { @weight }
+}
 
 // The weight of a phrase's heaviest chain, and the fewest rules in any chain of that weight.
 type BestChain { weight: F64, length: Int }
@@ -39,27 +48,27 @@ fn model_substitutes(
   model_chains(rules, if chaining is :chained { rules.size } else { 1 }, original)
 }
 
-// Whether one more multiplication could round two of these numbers to the same float. NOTES.md lets
-// such a tie go either way. It never excuses a wrong weight or score.
+// Whether one more multiplication could round two of these numbers to the same float. The README
+// lets such a tie go either way. It never excuses a wrong weight or score.
 fn may_round_to_a_tie(numbers: [F64]) -> Bool {
   numbers.any(low => low < 1e-300 or numbers.any(high => low < high < low * (1.0 + 1e-12)))
 }
 
 // Lists every way to cut the query into pieces, and keep or replace each piece.
 fn model_readings(rules: [Rule], chaining: Chaining, query: [Text]) -> List<Reading> {
-  if query.is_empty() { return [Reading { words: [], score: 1.0, substitutions: 0 }] }
+  if query.is_empty() { return [Reading { pieces: [], substitutions: 0 }] }
   var readings = List<Reading>()
   for cut in 0..query.size {
     substitutes = model_substitutes(rules, chaining, query[cut..])
     for head in model_readings(rules, chaining, query[..cut]) {
       if cut == query.size - 1 {
-        readings.push(Reading { ..head, words: head.words + query[cut..] })
+        own = Piece { words: query[cut..], weight: 1.0 }
+        readings.push(Reading { ..head, pieces: head.pieces + [own] })
       }
 
       for phrase, chain in substitutes {
         readings.push(Reading {
-          words: head.words + phrase,
-          score: head.score * chain.weight,
+          pieces: head.pieces + [Piece { words: phrase, weight: chain.weight }],
           substitutions: head.substitutions + 1,
         })
       }
@@ -69,23 +78,73 @@ fn model_readings(rules: [Rule], chaining: Chaining, query: [Text]) -> List<Read
   readings
 }
 
-type Outline { start: Int, end: Int, score: F64, substitutions: Int }
+type Outline { start: Int, end: Int, score: F64, extras: Int, substitutions: Int }
 
-fn model_match(readings: [Reading], document: [Text], start: Int, end: Int) -> Outline? {
-  spelled = readings.filter(reading => reading.words == document[start..end])
-  best = try spelled.min_by(reading => (-reading.score, reading.substitutions))
-  Outline { start, end, score: best.score, substitutions: best.substitutions }
+// Lists every way to go on from `so_far` by laying the pieces on the document, with any extra words
+// between them. The first piece comes next, and the last one ends the match. It adds each score on
+// the way to `scores`.
+fn model_layouts(
+  pieces: [Piece],
+  document: [Text],
+  terms: Terms,
+  so_far: Outline,
+  edit scores: List<F64>,
+) -> List<Outline> {
+  piece = pieces[0]
+  end = so_far.end + piece.words.size
+  if end > document.size or document[so_far.end..end] != piece.words { return [] }
+  var next = Outline { ..so_far, end, score: so_far.score * piece.weight }
+  scores.push_unique(next.score)
+  if pieces.size == 1 { return [next] }
+
+  var layouts = model_layouts(pieces[1..], document, terms, next, edit scores)
+  for word in document[end..] {
+    if next.extras == terms.limit or terms.barriers.has(word) { break }
+    next.end += 1
+    next.extras += 1
+    next.score *= terms.weight_of(word)
+    scores.push_unique(next.score)
+    layouts.append(model_layouts(pieces[1..], document, terms, next, edit scores))
+  }
+
+  layouts
+}
+
+// Lists every way to match any of the readings anywhere in the document.
+fn model_matches(
+  readings: [Reading],
+  document: [Text],
+  terms: Terms,
+  edit scores: List<F64>,
+) -> List<Outline> {
+  var matches = List<Outline>()
+  for start in 0..document.size {
+    for reading in readings {
+      substitutions = reading.substitutions
+      empty = Outline { start, end: start, score: 1.0, extras: 0, substitutions }
+      matches.append(model_layouts(reading.pieces, document, terms, empty, edit scores))
+    }
+  }
+
+  matches
+}
+
+fn model_best(matches: [Outline]) -> Outline? {
+  matches.min_by(
+    found => (-found.score, found.extras, found.substitutions, found.start, -found.end)
+  )
 }
 
 fn outline(found: Match) -> Outline {
   substitutions = found.parts.count(part => not part.rules.is_empty())
-  Outline { start: found.start, end: found.end, score: found.score, substitutions }
+  extras = found.extras.size
+  Outline { start: found.start, end: found.end, score: found.score, extras, substitutions }
 }
 
 // Checks a match against the model's for the same stretch.
-fn expect_outline(found: Match, expected: Outline, readings: [Reading]) {
+fn expect_outline(found: Match, expected: Outline, may_tie: Bool) {
   expect Outline { ..outline(found), substitutions: expected.substitutions } == expected
-  expect outline(found) == expected or may_round_to_a_tie(readings.map(reading => reading.score))
+  expect outline(found) == expected or may_tie
 }
 
 // Checks that the rules in `ids` lead from `original` to `words`, have that weight, and are the
@@ -128,10 +187,25 @@ fn weights_on_the_way(rules: [Rule], original: [Text]) -> List<F64> {
   weights
 }
 
-// Checks a match's account of itself against the rules, the query and the document.
-fn expect_true_parts(found: Match, thesaurus: Thesaurus, query: [Text], document: [Text]) {
-  var query_at = 0, at: Int = found.start, score = 1.0
+// Checks a match's account of itself against the rules, the query, the document and the allowance.
+fn expect_true_parts(
+  found: Match,
+  thesaurus: Thesaurus,
+  query: [Text],
+  document: [Text],
+  terms: Terms,
+) {
+  var query_at = 0, at: Int = found.start, score = 1.0, extras = 0
   for part in found.parts {
+    while query_at > 0 and at < part.start {
+      extra = found.extras[extras]
+      expect extra.position == at and extra.word == document[at]
+      expect extra.weight == terms.weight_of(extra.word) and not terms.barriers.has(extra.word)
+      at += 1
+      extras += 1
+      score *= extra.weight
+    }
+
     expect part.query_start == query_at and part.original == query[query_at..part.query_end]
     expect part.start == at and part.words == document[at..part.end]
     expect_best_chain(thesaurus, part.original, part.words, part.rules, part.weight)
@@ -141,6 +215,7 @@ fn expect_true_parts(found: Match, thesaurus: Thesaurus, query: [Text], document
   }
 
   expect query_at == query.size and at == found.end and score == found.score
+  expect extras == found.extras.size and extras <= terms.limit
 }
 
 // With only three words, phrases often overlap and rules often form circles.
@@ -176,16 +251,61 @@ fn random_rule(edit rng: random.Rng, weights: Weights) -> Rule {
   }
 }
 
-// Returns how many of the matches needed a substitute.
-fn compare_with_model(seed: u64, chaining: Chaining, weights: Weights) -> Int {
+// No rule or query has w3, so it can only be an extra word.
+fn random_terms(edit rng: random.Rng, weights: Weights) -> Terms {
+  var terms = Terms { limit: rng.below(5), weight: random_weight(edit rng, weights) }
+  for n in 0..4 {
+    match rng.below(6) {
+      0 => terms.barriers.push("w{n}")
+      1 => terms.free.push("w{n}")
+      else => {}
+    }
+  }
+
+  terms
+}
+
+// Returns a reading's words. If it's loose, there are others here and there, even in a substitute.
+fn spelling(edit rng: random.Rng, reading: Reading, is_loose: Bool) -> List<Text> {
+  var spelled = List<Text>()
+  for word in reading.pieces.flat_map(piece => copy piece.words) {
+    spelled.push(word)
+    while is_loose and rng.below(4) == 0 { spelled.push("w{rng.below(4)}") }
+  }
+
+  spelled
+}
+
+// Returns the model's best match for each stretch. Only a loose search may have extra words.
+fn compare_with_model(
+  seed: u64,
+  chaining: Chaining,
+  weights: Weights,
+  is_loose: Bool,
+) -> List<Outline> {
   var rng = random.new(seed)
   rules = List.filled_by(rng.below(6), _ => random_rule(edit rng, weights))
   query = random_words(edit rng, 4)
   readings = model_readings(rules, chaining, query)
 
   // Most documents are noise around a reading, since noise alone seldom matches a long query.
-  planted = if rng.below(4) == 0 { List<Text>() } else { readings[rng.below(readings.size)].words }
+  planted = if rng.below(4) == 0 {
+    List<Text>()
+  } else {
+    spelling(edit rng, readings[rng.below(readings.size)], is_loose)
+  }
+
   document = random_words(edit rng, 3) + planted + random_words(edit rng, 3)
+  terms = if is_loose { random_terms(edit rng, weights) } else { Terms {} }
+  allowance = if is_loose {
+    Allowance.new(terms.limit, terms.weight, terms.free, terms.barriers)
+  } else {
+    Allowance.strict()
+  }
+
+  var scores_on_the_way = List<F64>()
+  matches = model_matches(readings, document, terms, edit scores_on_the_way)
+  may_tie = may_round_to_a_tie(scores_on_the_way)
 
   thesaurus = Thesaurus.new(rules, chaining)
   graph = thesaurus.expand(query)
@@ -193,35 +313,40 @@ fn compare_with_model(seed: u64, chaining: Chaining, weights: Weights) -> Int {
   for start in 0..document.size {
     for end in start + 1..=document.size {
       stretch = document[start..end]
-      if model_match(readings, document, start, end) is some(found) {
+      if model_best(matches.filter(found => found.start == start and found.end == end))
+          is some(found) {
         expected.push(found)
-        whole = graph.match_whole(stretch) else panic("the model reads {stretch}")
-        expect_outline(whole, Outline { ..found, start: 0, end: stretch.size }, readings)
-        expect_true_parts(whole, thesaurus, query, stretch)
+        whole = graph.match_whole(stretch, allowance) else panic("the model reads {stretch}")
+        expect_outline(whole, Outline { ..found, start: 0, end: stretch.size }, may_tie)
+        expect_true_parts(whole, thesaurus, query, stretch, terms)
       } else {
-        expect graph.match_whole(stretch) is none
+        expect graph.match_whole(stretch, allowance) is none
       }
     }
   }
 
-  all = graph.find_all(document)
+  all = graph.find_all(document, allowance)
   expect all.size == expected.size
   for i, found in all {
-    expect_outline(found, expected[i], readings)
-    expect_true_parts(found, thesaurus, query, document)
+    expect_outline(found, expected[i], may_tie)
+    expect_true_parts(found, thesaurus, query, document, terms)
   }
 
-  best = graph.find_best(document)
-  winner = expected.min_by(found => (-found.score, found.substitutions, found.start, -found.end))
-  expect best?.score == winner?.score
-  expect best.map(outline) == winner or may_round_to_a_tie(readings.map(reading => reading.score))
-  if best is some(found) { expect_true_parts(found, thesaurus, query, document) }
+  best = graph.find_best(document, allowance)
+  winner = model_best(matches)
+  expect best?.score == winner?.score and best?.extras.size == winner?.extras
+  expect best.map(outline) == winner or may_tie
+  if best is some(found) { expect_true_parts(found, thesaurus, query, document, terms) }
 
-  expected.count(found => found.substitutions > 0)
+  if terms.limit == 0 {
+    expect best == graph.find_best(document) and all == graph.find_all(document)
+  }
+
+  expected
 }
 
 test "the package agrees with the model" (seed: u64, chaining: Chaining, weights: Weights) {
-  _ = compare_with_model(seed, chaining, weights)
+  _ = compare_with_model(seed, chaining, weights, is_loose: each(false, true))
 }
 
 test "it agrees on a fixed set of cases, which have plenty of substitutes" {
@@ -229,10 +354,23 @@ test "it agrees on a fixed set of cases, which have plenty of substitutes" {
   weights = each(Weights.all)
   var substituted = 0
   for seed in 0..500 {
-    substituted += compare_with_model(u64(seed), chaining, weights)
+    matches = compare_with_model(u64(seed), chaining, weights, is_loose: false)
+    substituted += matches.count(found => found.substitutions > 0)
   }
 
   expect substituted > 500
+}
+
+test "it agrees on a fixed set of loose searches, which mix substitutes and extra words" {
+  chaining = each(Chaining.all)
+  weights = each(Weights.all)
+  var mixed = 0
+  for seed in 0..1_500 {
+    matches = compare_with_model(u64(seed), chaining, weights, is_loose: true)
+    mixed += matches.count(found => found.substitutions > 0 and found.extras > 1)
+  }
+
+  expect mixed > 500
 }
 
 // Returns how many of the edges needed more than one rule.
