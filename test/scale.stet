@@ -1,6 +1,6 @@
 // Runs large and hostile inputs through the package, checks the answers and prints the times.
 import random
-import synonyms { Phrase, Rule, Thesaurus, words }
+import synonyms { Allowance, Phrase, Rule, Thesaurus, words }
 
 fn timed(label: Str, holds: fn() -> Bool) {
   start = Clock.monotonic()
@@ -10,6 +10,10 @@ fn timed(label: Str, holds: fn() -> Bool) {
 
 fn thesaurus_of(take rules: List<Rule>) -> Thesaurus {
   Thesaurus.new(rules) catch _ { panic("these rules are valid") }
+}
+
+fn up_to(limit: Int) -> Allowance {
+  Allowance.new(limit) catch _ { panic("this limit is valid") }
 }
 
 fn repeated(word: Str, times: Size) -> Phrase { List.filled_by(times, _ => copy word) }
@@ -42,6 +46,20 @@ fn ordinary_use() {
   graph = thesaurus.expand(words("w1 w2"))
   timed("find_best in 1,000,000 words", () => graph.find_best(document)?.start == 1_000_000)
   timed("find_all in 1,000,000 words", () => graph.find_all(document).size == 1)
+
+  // Here one word in ten does begin a reading, which then passes over as many words as it may.
+  loose = thesaurus.expand(words("the z1 w2"))
+  for limit in [5, 100] {
+    timed("find_best in 1,000,000 words, with a limit of {limit}", () => {
+      found = loose.find_best(document, up_to(limit)) else return false
+      found.start == 1_000_000 and found.extras.map(extra => extra.word) == ["y1"]
+    })
+  }
+
+  timed("find_all in 1,000,000 words, with a limit of 5", () => {
+    starts = [999_996, 999_997, 999_998, 999_999, 1_000_000].filter(at => document[at] == "the")
+    loose.find_all(document, up_to(5)).map(found => Int(found.start)) == starts
+  })
 }
 
 fn tangled_rules() {
@@ -72,8 +90,29 @@ fn repetitive_text() {
   timed("find_all in 100,000 near misses", () => graph.find_all(document).size == 21)
 }
 
+// Any of the a's could be the query's, and any could be extra.
+fn many_ways_to_choose() {
+  graph = thesaurus_of([]).expand(repeated("a", 20) + words("z"))
+  document = repeated("a", 10_000) + words("z")
+  for limit in [10, 100] {
+    timed("find_best in 10,000 a's, with a limit of {limit}", () => {
+      graph.find_best(document, up_to(limit))?.start == 9_980
+    })
+  }
+
+  timed("find_all in 10,000 a's, with a limit of 10", () => {
+    graph.find_all(document, up_to(10)).size == 11
+  })
+
+  timed("match_whole for a query of 20,000 a's, with 100 extra", () => {
+    long = thesaurus_of([]).expand(repeated("a", 20_000))
+    long.match_whole(repeated("a", 20_100), up_to(100))?.extras.size == 100
+  })
+}
+
 fn main() {
   ordinary_use()
   tangled_rules()
   repetitive_text()
+  many_ways_to_choose()
 }
