@@ -59,11 +59,7 @@ pub fn Allowance.new(
 }
 
 // Allows no extra words. It's what a search uses if it isn't given an allowance.
-pub fn Allowance.strict() -> Allowance {
-  claim result.limit == 0
-
-  Allowance { limit: 0, weight: 1.0, free: Set(), barriers: Set() }
-}
+pub const strict: Allowance = Allowance { limit: 0, weight: 1.0, free: Set(), barriers: Set() }
 
 // Returns what the word weighs as an extra word, or none if it can't be one.
 fn Allowance.weigh(self, word: Str) -> Score? {

@@ -25,11 +25,7 @@ pub data Part {
 
 // Returns the best reading that spells exactly these words, from the first to the last. Even here,
 // extra words lie only between parts.
-pub fn Graph.match_whole(
-  self,
-  document: [Text],
-  allowance: Allowance = Allowance.strict(),
-) -> Match? {
+pub fn Graph.match_whole(self, document: [Text], allowance: Allowance = strict) -> Match? {
   claim terminates
   claim if result is some(found) {
     @accepts(document, found) and found.start == 0 and found.end == document.size
@@ -64,11 +60,7 @@ pub fn Graph.match_whole(
 // Returns the best match anywhere in the document. Of those with the same score, that's the one
 // with the fewest extra words, then the fewest substitutions, then the leftmost, and then the
 // longest. An empty query finds nothing.
-pub fn Graph.find_best(
-  self,
-  document: [Text],
-  allowance: Allowance = Allowance.strict(),
-) -> Match? {
+pub fn Graph.find_best(self, document: [Text], allowance: Allowance = strict) -> Match? {
   claim terminates
   claim if result is some(found) { @accepts(document, found) }
   claim @query.size > 0 or result is none
@@ -114,11 +106,7 @@ pub fn Graph.find_best(
 
 // Returns the best reading of each stretch of the document that has one, in order of start and then
 // of end. Matches may overlap. An empty query finds nothing.
-pub fn Graph.find_all(
-  self,
-  document: [Text],
-  allowance: Allowance = Allowance.strict(),
-) -> List<Match> {
+pub fn Graph.find_all(self, document: [Text], allowance: Allowance = strict) -> List<Match> {
   claim terminates
   claim every found in result { @accepts(document, found) }
   claim are_in_order(result)

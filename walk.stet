@@ -107,7 +107,7 @@ type Walk {
   first_start: Size,
   last_start: Size,
 
-  trails: Map<Size, Map<State, Trail>> = Map(),
+  trails: Map<Size, Map<State, Frozen<Trail>>> = Map(),
 }
   claim every end, rivals in @trails {
     every state, trail in rivals {
@@ -127,8 +127,8 @@ fn Walk.offer(edit self, take trail: Trail) {
 
   state = @graph.state_at(trail.node, trail.extras)
   edit rivals = @trails.get_or_insert(trail.end, Map())
-  if rivals.get(state) is some(rival) and not trail.beats(rival) { return }
-  rivals[state] = trail
+  if rivals.get(state) is some(rival) and not trail.beats(rival.value) { return }
+  rivals[state] = Frozen.of(trail)
 }
 
 // Extends each trail that ends at `at`, and returns the one that has reached the last node there,
@@ -149,14 +149,13 @@ fn Walk.advance(edit self, at: Size) -> Trail? {
   finished = arrived.swap_remove(@graph.state_at(@graph.query.size, 0))
   for _, trail in arrived {
     invariant @keeps_up_with(old self, at)
-    invariant every state, done in arrived { _rest.has(state) or @has_extended(done) }
+    invariant every state, done in arrived { _rest.has(state) or @has_extended(done.value) }
 
-    before = Frozen.of(trail)
-    @extend(before)
-    @pass_over(before)
+    @extend(trail)
+    @pass_over(trail)
   }
 
-  finished
+  finished?.value
 }
 
 // Offers a trail that takes the next word as an extra one, if that's allowed. A trail at node 0 has

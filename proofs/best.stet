@@ -54,7 +54,7 @@ spec fn Walk.has_extended(self, trail: Trail) -> Bool {
 spec fn Walk.has_advanced(self, before: Walk, at: Int) -> Bool {
   @keeps_up_with(before, at)
     and if before.trails.get(at) is some(rivals) {
-      every _, trail in rivals { @has_extended(trail) }
+      every _, trail in rivals { @has_extended(trail.value) }
     }
 }
 

@@ -2,7 +2,7 @@
 // from the spec, the README and NOTES.md, and calls nothing in the package.
 
 import random
-import synonyms { Allowance, Chaining, Match, Rule, Thesaurus }
+import synonyms { Allowance, Chaining, Match, Rule, Thesaurus, strict }
 
 // One of the query's words, or a whole substitute.
 type Piece { words: List<Text>, weight: F64 }
@@ -300,7 +300,7 @@ fn compare_with_model(
   allowance = if is_loose {
     Allowance.new(terms.limit, terms.weight, terms.free, terms.barriers)
   } else {
-    Allowance.strict()
+    strict
   }
 
   var scores_on_the_way = List<F64>()
