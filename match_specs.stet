@@ -2,20 +2,47 @@
 
 part of synonyms
 
-// Whether the parts follow one another with no gap or overlap, through the whole query and through
-// `document[start..end]`, and each quotes both correctly.
+// Whether the parts follow one another with no gap or overlap through the whole query, the parts
+// and extra words together do so through `document[start..end]`, and each quotes them correctly.
 pub spec fn Match.lines_up(self, query: [Text], document: [Text]) -> Bool {
   @query_boundary(@parts.size) == query.size
-    and @boundary(@parts.size) == @end <= document.size
+    and @is_unbroken(@parts.size, @extras.size)
+    and @boundary(@parts.size, @extras.size) == @end <= document.size
+    and (every extra in @extras { extra.quotes(document) })
     and every k, part in @parts {
-      part.query_start == @query_boundary(k)
-        and part.start == @boundary(k)
-        and part.quotes(query, document)
+      part.query_start == @query_boundary(k) and part.quotes(query, document)
     }
 }
 
+// Whether the first k parts and the first j extra words follow one another from the match's start,
+// with no gap or overlap, and each of those words has a part before it and another to come.
+pub spec fn Match.is_unbroken(self, k: Int, j: Int) -> Bool {
+  claim if result { 0 <= k <= @parts.size and 0 <= j <= @extras.size }
+  decreases max(k, 0) + max(j, 0)
+
+  if @ends_with_extra(k, j) {
+    0 < k < @parts.size
+      and @extras[j - 1].position == @boundary(k, j - 1)
+      and @is_unbroken(k, j - 1)
+  } else if 0 < k <= @parts.size {
+    @parts[k - 1].start == @boundary(k - 1, j) and @is_unbroken(k - 1, j)
+  } else {
+    k == 0 and j == 0
+  }
+}
+
+// Whether the last of the first j extra words comes after the first k parts.
+pub spec fn Match.ends_with_extra(self, k: Int, j: Int) -> Bool {
+  0 < j <= @extras.size and @extras[j - 1].position >= @parts_end(k)
+}
+
+// Where the first k parts and the first j extra words end in the document.
+pub spec fn Match.boundary(self, k: Int, j: Int) -> Int {
+  if @ends_with_extra(k, j) { @extras[j - 1].position + 1 } else { @parts_end(k) }
+}
+
 // Where the first k parts end, in the document and in the query.
-pub spec fn Match.boundary(self, k: Int) -> Int {
+pub spec fn Match.parts_end(self, k: Int) -> Int {
   if 0 < k <= @parts.size { @parts[k - 1].end } else { @start }
 }
 
@@ -23,22 +50,42 @@ pub spec fn Match.query_boundary(self, k: Int) -> Int {
   if 0 < k <= @parts.size { @parts[k - 1].query_end } else { 0 }
 }
 
-// The product of the first k parts' weights.
-pub spec fn Match.score_after(self, k: Int) -> F64 {
+// The product of the weights of the first k parts and the first j extra words, in the document's
+// order.
+pub spec fn Match.score_after(self, k: Int, j: Int) -> F64 {
   claim 0.0 <= result <= 1.0
+  decreases max(k, 0) + max(j, 0)
 
-  if 0 < k <= @parts.size { @score_after(k - 1) * @parts[k - 1].weight } else { 1.0 }
+  if @ends_with_extra(k, j) {
+    @score_after(k, j - 1) * @extras[j - 1].weight
+  } else if 0 < k <= @parts.size {
+    @score_after(k - 1, j) * @parts[k - 1].weight
+  } else {
+    1.0
+  }
 }
 
-// Whether the match uses no rule, and so is the query's own wording.
+// Whether the match's extra words are all ones that the allowance permits, and within its limit.
+pub spec fn Match.keeps_to(self, allowance: Allowance) -> Bool {
+  @extras.size <= allowance.limit
+    and every extra in @extras { allowance.permits(extra.word, extra.weight) }
+}
+
+// Whether the word may be an extra one, at this weight.
+pub spec fn Allowance.permits(self, word: Text, weight: F64) -> Bool {
+  not @barriers.has(word) and weight == if @free.has(word) { 1.0 } else { @weight }
+}
+
+// Whether the match uses no rule and has no extra word, and so is the query's own wording.
 pub spec fn Match.is_as_typed(self) -> Bool {
-  every part in @parts { part.rules.is_empty() }
+  @extras.is_empty() and every part in @parts { part.rules.is_empty() }
 }
 
-// Whether the match scores at least as well as the other, and isn't a substitute for the query's
-// own wording, which wins even at the same score.
+// Whether the match scores better than the other, or as well with no more extra words, and isn't a
+// substitute for the query's own wording, which wins even at the same score.
 pub spec fn Match.is_as_good_as(self, other: Match) -> Bool {
-  @score >= other.score and (@is_as_typed() or not other.is_as_typed())
+  (@score > other.score or (@score == other.score and @extras.size <= other.extras.size))
+    and (@is_as_typed() or not other.is_as_typed())
 }
 
 // Whether one of the matches is for the same stretch as `other`, and at least as good.
@@ -60,6 +107,10 @@ pub spec fn Part.quotes(self, query: [Text], document: [Text]) -> Bool {
     and @original == query[@query_start..@query_end]
     and @start < @end <= document.size
     and @words == document[@start..@end]
+}
+
+pub spec fn Extra.quotes(self, document: [Text]) -> Bool {
+  @position < document.size and @word == document[@position]
 }
 
 // Whether the part is the whole of one of the graph's edges.
@@ -92,25 +143,36 @@ spec fn has_edge_for(edges: [Edge], part: Part) -> Bool {
   }
 }
 
-// Whether the match is a path through the graph that spells its stretch of the document, and has
-// that path's score.
-pub spec fn Graph.accepts(self, document: [Text], found: Match) -> Bool {
+// Whether the match is a path through the graph that spells its stretch of the document, apart from
+// extra words that the allowance permits, and has the score of that path and those words.
+pub spec fn Graph.accepts(self, document: [Text], allowance: Allowance, found: Match) -> Bool {
   found.lines_up(@query, document)
-    and found.score == found.score_after(found.parts.size)
+    and found.keeps_to(allowance)
+    and found.score == found.score_after(found.parts.size, found.extras.size)
     and every part in found.parts { @has_part(part) }
 }
 
 // The same, except that a part may weigh less than its edge, as one by a weaker chain does.
-pub spec fn Graph.covers(self, document: [Text], found: Match) -> Bool {
+pub spec fn Graph.covers(self, document: [Text], allowance: Allowance, found: Match) -> Bool {
   found.lines_up(@query, document)
-    and found.score == found.score_after(found.parts.size)
+    and found.keeps_to(allowance)
+    and found.score == found.score_after(found.parts.size, found.extras.size)
     and every part in found.parts { @offers(part) }
 }
 
-// Whether the match is a reading of the query by the thesaurus's rules, with that reading's score.
-// This is what a match means, with no mention of a graph.
-pub spec fn Match.is_reading(self, thesaurus: Thesaurus, query: [Text], document: [Text]) -> Bool {
-  @lines_up(query, document) and @score == @score_after(@parts.size) and every part in @parts {
-    thesaurus.allows(part.rules, part.original, part.words, part.weight)
-  }
+// Whether the match is a reading of the query by the thesaurus's rules, within the allowance and
+// with that reading's score. This is what a match means, with no mention of a graph.
+pub spec fn Match.is_reading(
+  self,
+  thesaurus: Thesaurus,
+  query: [Text],
+  document: [Text],
+  allowance: Allowance,
+) -> Bool {
+  @lines_up(query, document)
+    and @keeps_to(allowance)
+    and @score == @score_after(@parts.size, @extras.size)
+    and every part in @parts {
+      thesaurus.allows(part.rules, part.original, part.words, part.weight)
+    }
 }

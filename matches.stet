@@ -28,33 +28,47 @@ pub data Part {
 pub fn Graph.match_whole(self, document: [Text], allowance: Allowance = strict) -> Match? {
   claim terminates
   claim if result is some(found) {
-    @accepts(document, found) and found.start == 0 and found.end == document.size
+    @accepts(document, allowance, found) and found.start == 0 and found.end == document.size
   }
 
   claim every other: Match {
-    if @covers(document, other) and other.start == 0 and other.end == document.size {
+    if @covers(document, allowance, other) and other.start == 0 and other.end == document.size {
       result is some(found) and found.is_as_good_as(other)
     }
   }
 
   var walk = Walk { graph: self, document, allowance, first_start: 0, last_start: 0 }
   walk.offer(Trail.empty(0))
+  prove every other: Match {
+    if @covers(document, allowance, other) { walk.tracks(other, 0) }
+  } by {
+    nothing_to_track(walk, other, 0)
+  }
+
   for at in 0..document.size {
-    invariant at > 0 or walk.is_as_typed_at(0, 0)
+    invariant at > 0 or walk.has_started(0)
     invariant every other: Match {
-      if @covers(document, other) and other.start == 0 { walk.tracks(other, at) }
+      if @covers(document, allowance, other) and other.start == 0 { walk.tracks(other, at) }
     }
 
     spec before = walk
     _ = walk.advance(at)
     prove every other: Match {
-      if @covers(document, other) and other.start == 0 { walk.tracks(other, at + 1) }
+      if @covers(document, allowance, other) and other.start == 0 { walk.tracks(other, at + 1) }
     } by {
       stays_on_track(before, walk, other, at)
     }
   }
 
-  @explain(document, try walk.advance(document.size))
+  prove every other: Match {
+    if @covers(document, allowance, other) and other.start == 0 and other.end == document.size {
+      walk.is_level_with(other, other.parts.size, other.extras.size)
+    }
+  } by {
+    is_level_at_a_boundary(walk, other, other.parts.size, other.extras.size, document)
+  }
+
+  @explain(document, allowance, try walk.advance(document.size))
 }
 
 // Returns the best match anywhere in the document. Of those with the same score, that's the one
@@ -62,10 +76,10 @@ pub fn Graph.match_whole(self, document: [Text], allowance: Allowance = strict) 
 // longest. An empty query finds nothing.
 pub fn Graph.find_best(self, document: [Text], allowance: Allowance = strict) -> Match? {
   claim terminates
-  claim if result is some(found) { @accepts(document, found) }
+  claim if result is some(found) { @accepts(document, allowance, found) }
   claim @query.size > 0 or result is none
   claim every other: Match {
-    if @covers(document, other) and not @query.is_empty() {
+    if @covers(document, allowance, other) and not @query.is_empty() {
       result is some(found) and found.is_as_good_as(other)
     }
   }
@@ -73,13 +87,19 @@ pub fn Graph.find_best(self, document: [Text], allowance: Allowance = strict) ->
   if @query.is_empty() { return none }
 
   var walk = Walk { graph: self, document, allowance, first_start: 0, last_start: document.size }
+  prove every other: Match {
+    if @covers(document, allowance, other) { walk.tracks(other, 0) }
+  } by {
+    nothing_to_track(walk, other, 0)
+  }
+
   var best: Trail? = none
   for at in 0..document.size + 1 {
     invariant every other: Match {
-      if @covers(document, other) {
+      if @covers(document, allowance, other) {
         walk.tracks(other, at)
           and (at <= other.end
-            or ((best?.score else -1.0) >= other.score and not other.is_as_typed()))
+            or (best is some(trail) and trail.standing().is_as_good_as(other.standing())))
       }
     }
 
@@ -87,39 +107,55 @@ pub fn Graph.find_best(self, document: [Text], allowance: Allowance = strict) ->
     spec before = walk
     finished = walk.advance(at)
     prove every other: Match {
-      if @covers(document, other) {
+      if @covers(document, allowance, other) {
         walk.tracks(other, at + 1)
-          and (at != other.end or (finished is some(trail) and trail.is_as_good_as(other)))
+          and (at != other.end
+            or (finished is some(trail) and trail.standing().is_as_good_as(other.standing())))
       }
     } by {
-      can_start(self, document, other)
+      can_start(self, document, allowance, other)
       stays_on_track(before, walk, other, at)
     }
 
     trail = finished else continue
-    if trail.is_as_typed() { return @explain(document, trail) }  // Nothing later can beat it.
+
+    // Nothing later can beat it.
+    if trail.is_as_typed() { return @explain(document, allowance, trail) }
     if not (best is some(rival) and rival.beats(trail)) { best = trail }
   }
 
-  @explain(document, try best)
+  @explain(document, allowance, try best)
 }
 
 // Returns the best reading of each stretch of the document that has one, in order of start and then
 // of end. Matches may overlap. An empty query finds nothing.
 pub fn Graph.find_all(self, document: [Text], allowance: Allowance = strict) -> List<Match> {
   claim terminates
-  claim every found in result { @accepts(document, found) }
+  claim every found in result { @accepts(document, allowance, found) }
   claim are_in_order(result)
   claim @query.size > 0 or result.is_empty()
   claim every other: Match {
-    if @covers(document, other) and not @query.is_empty() { has_match_for(result, other) }
+    if @covers(document, allowance, other) and not @query.is_empty() {
+      has_match_for(result, other)
+    }
+  }
+
+  prove every other: Match {
+    if @covers(document, allowance, other) and not @query.is_empty() {
+      other.start < document.size and @may_start_with(document[other.start])
+    }
+  } by {
+    can_start(self, document, allowance, other)
   }
 
   var matches = List<Match>()
   for start, word in document {
-    invariant every found in matches { @accepts(document, found) and found.start < start }
+    invariant every found in matches {
+      @accepts(document, allowance, found) and found.start < start
+    }
+
     invariant every other: Match {
-      if @covers(document, other) and not @query.is_empty() and other.start < start {
+      if @covers(document, allowance, other) and not @query.is_empty() and other.start < start {
         has_match_for(matches, other)
       }
     }
@@ -135,38 +171,41 @@ pub fn Graph.find_all(self, document: [Text], allowance: Allowance = strict) -> 
 fn Graph.find_from(self, document: [Text], allowance: Allowance, start: Size) -> List<Match> {
   proved require start <= document.size
 
-  claim every found in result { @accepts(document, found) and found.start == start }
+  claim every found in result {
+    @accepts(document, allowance, found) and found.start == start
+  }
+
   claim are_in_order(result)
   claim every other: Match {
-    if @covers(document, other) and other.start == start { has_match_for(result, other) }
+    if @covers(document, allowance, other) and other.start == start { has_match_for(result, other) }
   }
 
   var matches = List<Match>()
   var walk = Walk { graph: self, document, allowance, first_start: start, last_start: start }
   walk.offer(Trail.empty(start))
   prove every other: Match {
-    if @covers(document, other) and other.start == start {
+    if @covers(document, allowance, other) and other.start == start {
       walk.tracks(other, start) and start <= other.end
     }
   } by {
-    parts_move_forward(other, @query, document, other.parts.size)
+    nothing_to_track(walk, other, start)
   }
 
   for at in start..document.size + 1 {
     invariant every found in matches {
-      @accepts(document, found) and found.start == start and found.end < at
+      @accepts(document, allowance, found) and found.start == start and found.end < at
     }
 
-    invariant at > start or walk.is_as_typed_at(start, 0)
+    invariant at > start or walk.has_started(start)
     invariant every other: Match {
-      if @covers(document, other) and other.start == start {
+      if @covers(document, allowance, other) and other.start == start {
         walk.tracks(other, at) and (at <= other.end or has_match_for(matches, other))
       }
     }
 
     if walk.trails.is_empty() {
       prove every other: Match {
-        if @covers(document, other) and other.start == start { other.end < at }
+        if @covers(document, allowance, other) and other.start == start { other.end < at }
       } by {
         has_a_trail(walk, other, at)
       }
@@ -177,55 +216,52 @@ fn Graph.find_from(self, document: [Text], allowance: Allowance, start: Size) ->
     spec before = walk
     finished = walk.advance(at)
     prove every other: Match {
-      if @covers(document, other) and other.start == start {
+      if @covers(document, allowance, other) and other.start == start {
         walk.tracks(other, at + 1)
-          and (at != other.end or (finished is some(trail) and trail.is_as_good_as(other)))
+          and (at != other.end
+            or (finished is some(trail) and trail.standing().is_as_good_as(other.standing())))
       }
     } by {
       stays_on_track(before, walk, other, at)
     }
 
-    if finished is some(trail) { matches.push(@explain(document, trail)) }
+    if finished is some(trail) { matches.push(@explain(document, allowance, trail)) }
   }
 
   matches
 }
 
 // Turns a trail that has reached the last node into a match, by following it back to its start.
-fn Graph.explain(self, document: [Text], trail: Trail) -> Match {
-  proved require trail.is_sound(self, document) and trail.node == @query.size
+fn Graph.explain(self, document: [Text], allowance: Allowance, trail: Trail) -> Match {
+  proved require trail.is_sound(self, document, allowance) and trail.node == @query.size
 
-  claim @accepts(document, result)
+  claim @accepts(document, allowance, result)
   claim result.start == trail.start and result.end == trail.end and result.score == trail.score
-  claim if trail.substitutions == 0 { result.is_as_typed() }
+  claim result.extras.size == trail.extras and if trail.is_as_typed() { result.is_as_typed() }
 
   var parts = List<Part>(), extras = List<Extra>(), rest = trail
-  spec var scores: [F64] = [trail.score]
+  spec var marks: [Mark] = [trail.mark(0, 0)]
   while rest.last is some(step) {
-    invariant scores.size == parts.size + 1
-      and scores[0] == trail.score
-      and scores[parts.size] == rest.score
-    invariant every k, part in parts { scores[k] == scores[k + 1] * part.weight }
-    invariant rest.is_sound(self, document) and rest.start == trail.start
+    invariant marks.size > 0
+      and marks[0] == trail.mark(0, 0)
+      and marks[marks.size - 1] == rest.mark(parts.size, extras.size)
+    invariant every i in 1..marks.size { marks[i].leads_to(marks[i - 1], parts, extras) }
+    invariant extras.size + rest.extras == trail.extras
+    invariant every extra in extras {
+      extra.quotes(document) and allowance.permits(extra.word, extra.weight)
+    }
+
+    invariant rest.is_sound(self, document, allowance) and rest.start == trail.start
     invariant every part in parts { part.quotes(@query, document) and @has_part(part) }
     invariant if trail.substitutions == 0 {
       rest.substitutions == 0 and every part in parts { part.rules.is_empty() }
     }
 
     invariant every k, part in parts {
-      if k == 0 {
-        part.end == trail.end and part.query_end == trail.node
-      } else {
-        part.end == parts[k - 1].start and part.query_end == parts[k - 1].query_start
-      }
+      part.query_end == if k == 0 { trail.node } else { parts[k - 1].query_start }
     }
 
-    invariant if parts.last() is some(part) {
-      part.start == rest.end and part.query_start == rest.node
-    } else {
-      rest.end == trail.end and rest.node == trail.node
-    }
-
+    invariant rest.node == if parts.last() is some(part) { part.query_start } else { trail.node }
     decreases rest.end
 
     at = step.before.end
@@ -247,12 +283,14 @@ fn Graph.explain(self, document: [Text], trail: Trail) -> Match {
     }
 
     rest = step.before.value
-    spec scores = scores + [rest.score]
+    spec marks = marks + [rest.mark(parts.size, extras.size)]
   }
 
+  spec last_parts_first = parts
+  spec last_extras_first = extras
   parts.reverse()
   extras.reverse()
   found = Match { start: trail.start, end: trail.end, score: trail.score, parts, extras }
-  proof scores_multiply(found, scores, found.parts.size)
+  proof marks_line_up(found, marks, last_parts_first, last_extras_first, 0)
   found
 }

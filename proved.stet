@@ -1,8 +1,8 @@
 // Laws about expanding a query and then matching with it, which don't mention the graph in between.
 // This file is only here for its proofs.
 import ./synonyms {
-  Graph, Match, Rule, Thesaurus, Part, are_distinct, has_match_for, leads, original_is_a_reading,
-  weight_never_grows, words,
+  Allowance, Graph, Match, Rule, Thesaurus, Part, are_distinct, has_match_for, leads,
+  original_is_a_reading, weight_never_grows, words,
 }
 
 // A caller who reads the graph for itself sees only what the rules allow, and sees it once. So the
@@ -28,17 +28,22 @@ pub proof fn no_edge_is_missed(thesaurus: Thesaurus, query: [Text], part: Part) 
   }
 }
 
-pub proof fn matches_are_justified(thesaurus: Thesaurus, query: [Text], document: [Text]) {
-  claim if thesaurus.expand(query).match_whole(document) returns some(found) {
-    found.is_reading(thesaurus, query, document)
+pub proof fn matches_are_justified(
+  thesaurus: Thesaurus,
+  query: [Text],
+  document: [Text],
+  allowance: Allowance,
+) {
+  claim if thesaurus.expand(query).match_whole(document, allowance) returns some(found) {
+    found.is_reading(thesaurus, query, document, allowance)
   }
 
-  claim if thesaurus.expand(query).find_best(document) returns some(found) {
-    found.is_reading(thesaurus, query, document)
+  claim if thesaurus.expand(query).find_best(document, allowance) returns some(found) {
+    found.is_reading(thesaurus, query, document, allowance)
   }
 
-  claim if thesaurus.expand(query).find_all(document) returns matches {
-    every found in matches { found.is_reading(thesaurus, query, document) }
+  claim if thesaurus.expand(query).find_all(document, allowance) returns matches {
+    every found in matches { found.is_reading(thesaurus, query, document, allowance) }
   }
 }
 
@@ -48,30 +53,38 @@ pub proof fn no_reading_is_missed(
   thesaurus: Thesaurus,
   query: [Text],
   document: [Text],
+  allowance: Allowance,
   reading: Match,
 ) {
-  require reading.is_reading(thesaurus, query, document)
+  require reading.is_reading(thesaurus, query, document, allowance)
 
   claim if reading.start == 0 and reading.end == document.size {
-    thesaurus.expand(query).match_whole(document) is some(found) and found.is_as_good_as(reading)
+    thesaurus.expand(query).match_whole(document, allowance) is some(found)
+      and found.is_as_good_as(reading)
   }
 
   claim if not query.is_empty() {
-    thesaurus.expand(query).find_best(document) is some(found) and found.is_as_good_as(reading)
+    thesaurus.expand(query).find_best(document, allowance) is some(found)
+      and found.is_as_good_as(reading)
   }
 
   claim if not query.is_empty() {
-    has_match_for(thesaurus.expand(query).find_all(document), reading)
+    has_match_for(thesaurus.expand(query).find_all(document, allowance), reading)
   }
 
   // The graph has an edge for each part, and matching misses no path of such edges.
-  prove thesaurus.expand(query).covers(document, reading)
+  prove thesaurus.expand(query).covers(document, allowance, reading)
 }
 
 // The harm to rule out: a search finds words that it didn't have, and that the owner never offered
 // as a whole, as with a phrase that's only on the left of a one-way rule, or is half of a synonym.
-pub proof fn nothing_is_invented(thesaurus: Thesaurus, query: [Text], document: [Text]) {
-  claim if thesaurus.expand(query).find_best(document) returns some(found) {
+pub proof fn nothing_is_invented(
+  thesaurus: Thesaurus,
+  query: [Text],
+  document: [Text],
+  allowance: Allowance,
+) {
+  claim if thesaurus.expand(query).find_best(document, allowance) returns some(found) {
     every part in found.parts {
       part.words == part.original or any rule in thesaurus.rules { rule.to.has(part.words) }
     }
@@ -99,8 +112,13 @@ pub proof fn one_way_never_runs_backward(
 
 // The harm to rule out: an owner gives a doubtful rule a low weight, and it gets a better one
 // anyway.
-pub proof fn no_part_outweighs_its_rules(thesaurus: Thesaurus, query: [Text], document: [Text]) {
-  claim if thesaurus.expand(query).find_best(document) returns some(found) {
+pub proof fn no_part_outweighs_its_rules(
+  thesaurus: Thesaurus,
+  query: [Text],
+  document: [Text],
+  allowance: Allowance,
+) {
+  claim if thesaurus.expand(query).find_best(document, allowance) returns some(found) {
     every part in found.parts {
       every id in part.rules {
         id < thesaurus.rules.size and part.weight <= thesaurus.rules[id].weight
@@ -108,7 +126,7 @@ pub proof fn no_part_outweighs_its_rules(thesaurus: Thesaurus, query: [Text], do
     }
   }
 
-  if thesaurus.expand(query).find_best(document) returns some(found) {
+  if thesaurus.expand(query).find_best(document, allowance) returns some(found) {
     prove every part in found.parts {
       every id in part.rules {
         id < thesaurus.rules.size and part.weight <= thesaurus.rules[id].weight
@@ -121,42 +139,61 @@ pub proof fn no_part_outweighs_its_rules(thesaurus: Thesaurus, query: [Text], do
 
 // The harm to rule out: an owner turns chaining off, and a search still finds a substitute that no
 // one rule gives.
-pub proof fn direct_rules_never_chain(thesaurus: Thesaurus, query: [Text], document: [Text]) {
+pub proof fn direct_rules_never_chain(
+  thesaurus: Thesaurus,
+  query: [Text],
+  document: [Text],
+  allowance: Allowance,
+) {
   require thesaurus.chaining is :direct
 
-  claim if thesaurus.expand(query).find_best(document) returns some(found) {
+  claim if thesaurus.expand(query).find_best(document, allowance) returns some(found) {
     every part in found.parts {
       part.words == part.original
         or any rule in thesaurus.rules { rule.from.has(part.original) and rule.to.has(part.words) }
     }
   }
+
+  if thesaurus.expand(query).find_best(document, allowance) returns some(found) {
+    prove every part in found.parts {
+      part.words == part.original
+        or any rule in thesaurus.rules { rule.from.has(part.original) and rule.to.has(part.words) }
+    } by {
+      prove part.rules.size <= 1 and leads(thesaurus.rules, part.rules, part.original, part.words)
+    }
+  }
 }
 
 // A Score is at most 1, so nothing beats the original wording, and it wins a tie too.
-pub proof fn the_query_matches_itself(graph: Graph) {
-  claim if graph.match_whole(graph.query) returns answer {
+pub proof fn the_query_matches_itself(graph: Graph, allowance: Allowance) {
+  claim if graph.match_whole(graph.query, allowance) returns answer {
     answer is some(found) and found.score == 1.0 and found.is_as_typed()
   }
 
-  original_is_a_reading(graph, graph.query, 0)
+  original_is_a_reading(graph, graph.query, allowance, 0)
 }
 
-pub proof fn the_query_is_found_in_any_document(graph: Graph, document: [Text], start: Size) {
+pub proof fn the_query_is_found_in_any_document(
+  graph: Graph,
+  document: [Text],
+  allowance: Allowance,
+  start: Size,
+) {
   require not graph.query.is_empty(), start + graph.query.size <= document.size
   require document[start..start + graph.query.size] == graph.query
 
-  claim if graph.find_best(document) returns answer {
+  claim if graph.find_best(document, allowance) returns answer {
     answer is some(found) and found.score == 1.0 and found.is_as_typed()
   }
 
-  claim any found in graph.find_all(document) {
+  claim any found in graph.find_all(document, allowance) {
     found.start == start
       and found.end == start + graph.query.size
       and found.score == 1.0
       and found.is_as_typed()
   }
 
-  original_is_a_reading(graph, document, start)
+  original_is_a_reading(graph, document, allowance, start)
 }
 
 // The harm to rule out: a document has just what I typed, and I'm shown other words instead.
@@ -164,13 +201,14 @@ pub proof fn my_own_words_are_shown(
   thesaurus: Thesaurus,
   query: [Text],
   document: [Text],
+  allowance: Allowance,
   start: Size,
 ) {
   require not query.is_empty(), start + query.size <= document.size
   require document[start..start + query.size] == query
 
-  claim thesaurus.expand(query).find_best(document) is some(found)
+  claim thesaurus.expand(query).find_best(document, allowance) is some(found)
     and every part in found.parts { part.words == part.original }
 
-  original_is_a_reading(thesaurus.expand(query), document, start)
+  original_is_a_reading(thesaurus.expand(query), document, allowance, start)
 }

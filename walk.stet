@@ -21,20 +21,27 @@ type Step { before: Frozen<Trail>, move: Move }
 type Move = edge(Size) | extra(Score)
 
 // Whether the trail is what it says it is, all the way back to its start.
-spec fn Trail.is_sound(self, graph: Graph, document: [Text]) -> Bool {
+spec fn Trail.is_sound(self, graph: Graph, document: [Text], allowance: Allowance) -> Bool {
   if not (@start <= @end <= document.size and @node <= graph.nodes.size) { return false }
-  step = @last else return @start == @end and @node == 0 and @score == 1.0 and @substitutions == 0
+  if @extras > allowance.limit { return false }
+  step = @last else return @start == @end and @node == 0 and @score == 1.0 and @is_as_typed()
   before = step.before
   node = graph.nodes.get(before.node) else return false
-  :edge(id) = step.move else return false
-  edge = node.edges.get(id) else return false
-  before.is_sound(graph, document)
-    and before.start == @start
-    and edge.to == @node
-    and before.end < @end
-    and document[before.end..@end] == edge.words
-    and @score == before.score * edge.weight
-    and @substitutions == before.substitutions + Int(edge.chain is not none)
+  before.is_sound(graph, document, allowance) and before.start == @start and match step.move {
+    :edge(id) => node.edges.get(id) is some(edge)
+      and edge.to == @node
+      and before.end < @end
+      and document[before.end..@end] == edge.words
+      and @score == before.score * edge.weight
+      and @extras == before.extras
+      and @substitutions == before.substitutions + Int(edge.chain is not none)
+    :extra(weight) => 0 < before.node == @node
+      and before.end + 1 == @end
+      and allowance.permits(document[before.end], weight)
+      and @score == before.score * weight
+      and @extras == before.extras + 1
+      and @substitutions == before.substitutions
+  }
 }
 
 fn Trail.empty(at: Size) -> Trail {
@@ -46,7 +53,7 @@ fn Trail.after(before: Frozen<Trail>, id: Size, edge: Edge) -> Trail {
   proved require before.end + edge.words.size <= 1 << 48
 
   claim result.end == before.end + edge.words.size and result.node == edge.to
-  claim result.score == before.score * edge.weight
+  claim result.score == before.score * edge.weight and result.extras == before.extras
   claim result.substitutions == before.substitutions + Int(edge.chain is not none)
 
   Trail {
@@ -114,16 +121,17 @@ type Walk {
       trail.end == end
         and state == @graph.state_at(trail.node, trail.extras)
         and @first_start <= trail.start <= @last_start
-        and trail.is_sound(@graph, @document)
+        and trail.is_sound(@graph, @document, @allowance)
     }
   }
 
 // Keeps the trail, unless there's one as good that ends at the same position and state.
 fn Walk.offer(edit self, take trail: Trail) {
-  proved require trail.is_sound(@graph, @document) and @first_start <= trail.start <= @last_start
+  proved require trail.is_sound(@graph, @document, @allowance)
+    and @first_start <= trail.start <= @last_start
 
-  claim @keeps_up_with(old self, -1) and @score_at(old trail.end, old trail.node) >= old trail.score
-  claim if old trail.substitutions == 0 { @is_as_typed_at(old trail.end, old trail.node) }
+  claim @keeps_up_with(old self, -1)
+    and @has_trail(old trail.end, old trail.node, (old trail).standing())
 
   state = @graph.state_at(trail.node, trail.extras)
   edit rivals = @trails.get_or_insert(trail.end, Map())
@@ -135,21 +143,22 @@ fn Walk.offer(edit self, take trail: Trail) {
 // if any has. Call it for each position in turn.
 fn Walk.advance(edit self, at: Size) -> Trail? {
   claim if result is some(trail) {
-    trail.is_sound(@graph, @document)
+    trail.is_sound(@graph, @document, @allowance)
       and @first_start <= trail.start <= @last_start
       and trail.end == at
       and trail.node == @graph.query.size
   }
 
-  claim (result?.score else -1.0) == (old self).score_at(at, @graph.query.size)
-  claim (result?.substitutions == 0) == (old self).is_as_typed_at(at, @graph.query.size)
+  claim identical(result, (old self).trail_at(at, @graph.query.size, 0))
   claim @has_advanced(old self, at)
 
   var arrived = try @trails.swap_remove(at)
   finished = arrived.swap_remove(@graph.state_at(@graph.query.size, 0))
   for _, trail in arrived {
     invariant @keeps_up_with(old self, at)
-    invariant every state, done in arrived { _rest.has(state) or @has_extended(done.value) }
+    invariant every state, done in arrived {
+      _rest.has(state) or (@has_extended(done.value) and @has_passed_over(done.value))
+    }
 
     @extend(trail)
     @pass_over(trail)
@@ -161,6 +170,12 @@ fn Walk.advance(edit self, at: Size) -> Trail? {
 // Offers a trail that takes the next word as an extra one, if that's allowed. A trail at node 0 has
 // no part yet, and one at the last node is never extended, so the word lies between two parts.
 fn Walk.pass_over(edit self, trail: Frozen<Trail>) {
+  proved require trail.is_sound(@graph, @document, @allowance)
+    and @first_start <= trail.start <= @last_start
+  proved require trail.node < @graph.nodes.size
+
+  claim @keeps_up_with(old self, -1) and @has_passed_over(trail.value)
+
   if trail.extras >= @allowance.limit or trail.node == 0 { return }
   word = @document.get(trail.end) else return
   weight = @allowance.weigh(word) else return
@@ -169,7 +184,8 @@ fn Walk.pass_over(edit self, trail: Frozen<Trail>) {
 
 // Offers a longer trail for each edge whose words all come next in the document.
 fn Walk.extend(edit self, trail: Frozen<Trail>) {
-  proved require trail.is_sound(@graph, @document) and @first_start <= trail.start <= @last_start
+  proved require trail.is_sound(@graph, @document, @allowance)
+    and @first_start <= trail.start <= @last_start
   proved require trail.node < @graph.nodes.size
 
   claim @keeps_up_with(old self, -1) and @has_extended(trail.value)

@@ -1,37 +1,50 @@
-// The proof that a walk misses no reading, and never settles for a lower score, or for a
-// substitute in place of the query's own words.
+// The proof that a walk misses no reading, and never settles for a lower score, for more extra
+// words, or for a substitute in place of the query's own words.
 
 part of synonyms
 
-// The score of the trail that ends at this position and node, or -1 if there's none.
-spec fn Walk.score_at(self, end: Int, node: Int) -> F64 {
-  claim -1.0 <= result <= 1.0
+// What the proof compares trails and matches by.
+spec data Standing { score: F64, extras: Int, is_as_typed: Bool }
 
-  if @trails.get(end) is some(rivals) and rivals.get(State { node, extras: 0 }) is some(trail) {
-    trail.score
-  } else {
-    -1.0
-  }
+spec fn Standing.is_as_good_as(self, other: Standing) -> Bool {
+  (@score > other.score or (@score == other.score and @extras <= other.extras))
+    and (@is_as_typed or not other.is_as_typed)
 }
 
-// Whether there's a trail of the query's own words that ends at this position and node.
-spec fn Walk.is_as_typed_at(self, end: Int, node: Int) -> Bool {
-  @trails.get(end) is some(rivals)
-    and rivals.get(State { node, extras: 0 }) is some(trail)
-    and trail.substitutions == 0
+spec fn Trail.standing(self) -> Standing {
+  Standing { score: @score, extras: @extras, is_as_typed: @is_as_typed() }
 }
 
-spec fn Trail.is_as_good_as(self, other: Match) -> Bool {
-  @score >= other.score and (@substitutions == 0 or not other.is_as_typed())
+spec fn Match.standing(self) -> Standing {
+  Standing { score: @score, extras: @extras.size, is_as_typed: @is_as_typed() }
+}
+
+// The standing of the match's first k parts and first j extra words.
+spec fn Match.standing_after(self, k: Int, j: Int) -> Standing {
+  Standing { score: @score_after(k, j), extras: j, is_as_typed: @is_as_typed() }
+}
+
+// The trail that's kept for those that end at this position and node, with this many extra words.
+spec fn Walk.trail_at(self, end: Int, node: Int, extras: Int) -> Trail? {
+  if not (0 <= node <= @graph.nodes.size and 0 <= extras <= max_limit) { return none }
+  rivals = try @trails.get(end)
+  rivals.get(@graph.state_at(node, extras))?.value
+}
+
+// Whether the walk has a trail that ends at this position and node, stands at least this well, and
+// can go on in all the same ways.
+spec fn Walk.has_trail(self, end: Int, node: Int, standing: Standing) -> Bool {
+  @trail_at(end, node, standing.extras) is some(trail) and trail.standing().is_as_good_as(standing)
+}
+
+spec fn Walk.has_started(self, at: Int) -> Bool {
+  @has_trail(at, 0, Standing { score: 1.0, extras: 0, is_as_typed: true })
 }
 
 // Whether the walk is doing at least as well as it was before, at each position after `at`.
 spec fn Walk.keeps_up_with(self, before: Walk, at: Int) -> Bool {
-  every end: Size, node: Size {
-    if end > at {
-      @score_at(end, node) >= before.score_at(end, node)
-        and (@is_as_typed_at(end, node) or not before.is_as_typed_at(end, node))
-    }
+  every end: Int, node: Int, standing: Standing {
+    if end > at and before.has_trail(end, node, standing) { @has_trail(end, node, standing) }
   }
 }
 
@@ -39,8 +52,11 @@ spec fn Walk.keeps_up_with(self, before: Walk, at: Int) -> Bool {
 spec fn Walk.has_taken(self, trail: Trail, edge: Edge) -> Bool {
   end = trail.end + edge.words.size
   if end <= @document.size and @document[trail.end..end] == edge.words {
-    @score_at(end, edge.to) >= trail.score * edge.weight
-      and if trail.substitutions == 0 and edge.chain is none { @is_as_typed_at(end, edge.to) }
+    @has_trail(end, edge.to, Standing {
+      score: trail.score * edge.weight,
+      extras: trail.extras,
+      is_as_typed: trail.is_as_typed() and edge.chain is none,
+    })
   }
 }
 
@@ -50,56 +66,145 @@ spec fn Walk.has_extended(self, trail: Trail) -> Bool {
   }
 }
 
-// Whether `before` has become this walk by taking every edge it can from the trails at `at`.
+// Whether the walk has taken the word after this trail as an extra one, if it may.
+spec fn Walk.has_passed_over(self, trail: Trail) -> Bool {
+  if 0 < trail.node < @graph.nodes.size
+      and trail.extras < @allowance.limit
+      and trail.end < @document.size
+      and @allowance.weigh(@document[trail.end]) is some(weight) {
+    @has_trail(trail.end + 1, trail.node, Standing {
+      score: trail.score * weight,
+      extras: trail.extras + 1,
+      is_as_typed: false,
+    })
+  }
+}
+
+// Whether `before` has become this walk by taking every step it can from the trails at `at`.
 spec fn Walk.has_advanced(self, before: Walk, at: Int) -> Bool {
   @keeps_up_with(before, at)
     and if before.trails.get(at) is some(rivals) {
-      every _, trail in rivals { @has_extended(trail.value) }
+      every _, trail in rivals { @has_extended(trail.value) and @has_passed_over(trail.value) }
     }
 }
 
+// Whether the last of the match's first k parts and j extra words begins before `at`, and reaches
+// it.
+spec fn Match.spans(self, k: Int, j: Int, at: Int) -> Bool {
+  0 < k <= @parts.size
+    and @is_unbroken(k, j)
+    and at <= @boundary(k, j)
+    and if @ends_with_extra(k, j) { @extras[j - 1].position < at } else { @parts[k - 1].start < at }
+}
+
+// Whether the walk is doing at least as well as `found`, after its first k parts and j extra words.
+spec fn Walk.is_level_with(self, found: Match, k: Int, j: Int) -> Bool {
+  @has_trail(found.boundary(k, j), found.query_boundary(k), found.standing_after(k, j))
+}
+
 // Whether a walk that's about to advance from `at` is doing at least as well as `found`, at the end
-// of whichever part it's in.
+// of whichever part or extra word it's in.
 spec fn Walk.tracks(self, found: Match, at: Int) -> Bool {
-  every k, part in found.parts {
-    if part.start < at <= part.end {
-      @score_at(part.end, part.query_end) >= found.score_after(k + 1)
-        and if found.is_as_typed() { @is_as_typed_at(part.end, part.query_end) }
-    }
+  every k: Int, j: Int {
+    if found.spans(k, j, at) { @is_level_with(found, k, j) }
   }
 }
 
 // One advance keeps a walk level with any reading, if it has a trail from where that one starts.
 proof fn stays_on_track(before: Walk, after: Walk, found: Match, at: Int) {
-  require after.graph.covers(after.document, found), after.has_advanced(before, at)
+  require after.graph.covers(after.document, after.allowance, found), after.has_advanced(before, at)
   require before.tracks(found, at), identical(before.graph, after.graph)
-  require at != found.start or before.is_as_typed_at(at, 0)
+  require at != found.start or before.has_started(at)
 
   claim after.tracks(found, at + 1)
+  claim if at == found.end {
+    before.has_trail(at, before.graph.query.size, found.standing())
+  }
 
-  prove every k, part in found.parts {
-    if part.start == at {
-      after.score_at(part.end, part.query_end) >= found.score_after(k + 1)
-    }
+  prove every k: Int, j: Int {
+    if found.spans(k, j, at + 1) { after.is_level_with(found, k, j) }
   } by {
-    prove before.score_at(at, part.query_start) >= found.score_after(k)
-    prove every edge in after.graph.nodes[part.query_start].edges {
-      if edge.to == part.query_end and edge.words == part.words and edge.weight >= part.weight {
-        after.score_at(part.end, part.query_end) >= found.score_after(k + 1)
-      }
-    } by {
-      score = before.score_at(at, part.query_start)
-      prove after.score_at(part.end, part.query_end) >= score * edge.weight
-      product_keeps_order(score, found.score_after(k), edge.weight)
-      product_keeps_order(edge.weight, part.weight, found.score_after(k))
+    if found.spans(k, j, at) {
+      prove before.is_level_with(found, k, j)
+    } else if found.ends_with_extra(k, j) {
+      is_level_at_a_boundary(before, found, k, j - 1, after.document)
+      takes_the_extra_word(before, after, found, k, j)
+    } else {
+      is_level_at_a_boundary(before, found, k - 1, j, after.document)
+      takes_the_part(before, after, found, k, j)
     }
   }
 
-  prove every part in found.parts {
-    if part.start == at and found.is_as_typed() { after.is_as_typed_at(part.end, part.query_end) }
-  } by {
-    prove before.is_as_typed_at(at, part.query_start)
+  if at == found.end {
+    is_level_at_a_boundary(before, found, found.parts.size, found.extras.size, after.document)
   }
+}
+
+proof fn is_level_at_a_boundary(walk: Walk, found: Match, k: Int, j: Int, document: [Text]) {
+  require found.lines_up(walk.graph.query, document), found.is_unbroken(k, j)
+  require walk.tracks(found, found.boundary(k, j))
+  require found.boundary(k, j) != found.start or walk.has_started(found.start)
+
+  claim walk.is_level_with(found, k, j)
+
+  prove k == 0 or found.spans(k, j, found.boundary(k, j))
+}
+
+proof fn takes_the_part(before: Walk, after: Walk, found: Match, k: Int, j: Int) {
+  require after.graph.covers(after.document, after.allowance, found)
+  require k > 0, found.is_unbroken(k, j), not found.ends_with_extra(k, j)
+  require identical(before.graph, after.graph), before.is_level_with(found, k - 1, j)
+  require after.has_advanced(before, found.boundary(k - 1, j))
+
+  claim after.is_level_with(found, k, j)
+
+  part = found.parts[k - 1]
+  prove after.graph.offers(part) and part.quotes(after.graph.query, after.document)
+  trail = before.trail_at(part.start, part.query_start, j) else return
+  prove trail.end == part.start and trail.node == part.query_start and trail.extras == j
+  prove after.has_extended(trail)
+  prove every edge in after.graph.nodes[part.query_start].edges {
+    if edge.to == part.query_end
+        and edge.words == part.words
+        and edge.weight >= part.weight
+        and (edge.chain is none or not part.rules.is_empty()) {
+      after.is_level_with(found, k, j)
+    }
+  } by {
+    prove after.has_taken(trail, edge)
+    product_keeps_order(trail.score, found.score_after(k - 1, j), edge.weight)
+    product_keeps_order(edge.weight, part.weight, found.score_after(k - 1, j))
+    prove trail.score * edge.weight >= found.score_after(k, j)
+  }
+}
+
+proof fn takes_the_extra_word(before: Walk, after: Walk, found: Match, k: Int, j: Int) {
+  require after.graph.covers(after.document, after.allowance, found)
+  require found.is_unbroken(k, j), found.ends_with_extra(k, j)
+  require identical(before.graph, after.graph), before.is_level_with(found, k, j - 1)
+  require after.has_advanced(before, found.boundary(k, j - 1))
+
+  claim after.is_level_with(found, k, j)
+
+  extra = found.extras[j - 1]
+  node = found.query_boundary(k)
+  prove found.parts[k - 1].quotes(after.graph.query, after.document)
+  prove found.parts[k].quotes(after.graph.query, after.document)
+  prove 0 < node < after.graph.nodes.size
+  prove extra.quotes(after.document) and after.allowance.permits(extra.word, extra.weight)
+  trail = before.trail_at(extra.position, node, j - 1) else return
+  prove trail.end == extra.position and trail.node == node and trail.extras == j - 1
+  prove after.has_passed_over(trail)
+  prove after.allowance.weigh(after.document[trail.end]) == extra.weight
+  prove after.has_trail(trail.end + 1, node, Standing {
+    score: trail.score * extra.weight,
+    extras: j,
+    is_as_typed: false,
+  })
+
+  product_keeps_order(trail.score, found.score_after(k, j - 1), extra.weight)
+  prove found.score_after(k, j) == found.score_after(k, j - 1) * extra.weight
+  prove trail.score * extra.weight >= found.score_after(k, j)
 }
 
 // So a walk that has run out of trails has no reading left to finish.
@@ -109,34 +214,62 @@ proof fn has_a_trail(walk: Walk, found: Match, at: Int) {
   claim if found.start < at <= found.end { not walk.trails.is_empty() }
 
   if found.start < at <= found.end {
-    some_part_spans(found, walk.graph.query, walk.document, at, found.parts.size)
+    something_spans(found, at, found.parts.size, found.extras.size)
   }
 }
 
-proof fn parts_move_forward(found: Match, query: [Text], document: [Text], k: Int) {
-  require found.lines_up(query, document), 0 <= k <= found.parts.size
+proof fn parts_move_forward(found: Match, query: [Text], document: [Text], k: Int, j: Int) {
+  require found.lines_up(query, document), found.is_unbroken(k, j)
+  decreases k + j
 
-  claim every i in 0..=k { found.start <= found.boundary(i) }
+  claim found.start <= found.boundary(k, j)
+  claim if k > 0 { found.parts[0].start == found.start }
+  claim every at in 0..=found.start { not found.spans(k, j, at) }
 
-  if k > 0 { parts_move_forward(found, query, document, k - 1) }
+  if found.ends_with_extra(k, j) {
+    parts_move_forward(found, query, document, k, j - 1)
+  } else if k > 0 {
+    parts_move_forward(found, query, document, k - 1, j)
+  }
 }
 
-proof fn some_part_spans(found: Match, query: [Text], document: [Text], at: Int, k: Int) {
-  require found.lines_up(query, document), 0 <= k <= found.parts.size
-  require found.start < at <= found.boundary(k)
+// So there's nothing to track until a reading has begun.
+proof fn nothing_to_track(walk: Walk, found: Match, at: Size) {
+  require found.lines_up(walk.graph.query, walk.document), at <= found.start
 
-  claim any part in found.parts { part.start < at <= part.end }
+  claim walk.tracks(found, at) and found.start <= found.end
 
-  if at <= found.boundary(k - 1) { some_part_spans(found, query, document, at, k - 1) }
+  parts_move_forward(found, walk.graph.query, walk.document, found.parts.size, found.extras.size)
+  prove every k: Int, j: Int { not found.spans(k, j, at) } by {
+    if found.is_unbroken(k, j) {
+      parts_move_forward(found, walk.graph.query, walk.document, k, j)
+    }
+  }
+}
+
+proof fn something_spans(found: Match, at: Int, k: Int, j: Int) {
+  require found.is_unbroken(k, j), found.start < at <= found.boundary(k, j)
+  decreases k + j
+
+  claim any parts: Int, extras: Int { found.spans(parts, extras, at) }
+
+  if not found.spans(k, j, at) {
+    if found.ends_with_extra(k, j) {
+      something_spans(found, at, k, j - 1)
+    } else {
+      something_spans(found, at, k - 1, j)
+    }
+  }
 }
 
 // So the positions that `may_start_with` passes over begin no reading.
-proof fn can_start(graph: Graph, document: [Text], found: Match) {
-  require graph.covers(document, found), not graph.query.is_empty()
+proof fn can_start(graph: Graph, document: [Text], allowance: Allowance, found: Match) {
+  require graph.covers(document, allowance, found), not graph.query.is_empty()
 
   claim found.start < document.size
   claim any edge in graph.nodes[0].edges { edge.words[0] == document[found.start] }
 
+  parts_move_forward(found, graph.query, document, found.parts.size, found.extras.size)
   prove graph.offers(found.parts[0]) and found.parts[0].quotes(graph.query, document)
 }
 
@@ -144,18 +277,4 @@ proof fn product_keeps_order(high: F64, low: F64, weight: Score) {
   require 0.0 <= low <= high <= 1.0
 
   claim high * weight >= low * weight
-}
-
-// `scores` has the score after each of the match's parts, from the last back to the start.
-proof fn scores_multiply(found: Match, scores: [F64], k: Int) {
-  require scores.size == found.parts.size + 1, scores[found.parts.size] == 1.0
-  require every i, part in found.parts {
-    scores[found.parts.size - i - 1] == scores[found.parts.size - i] * part.weight
-  }
-
-  require 0 <= k <= found.parts.size
-
-  claim found.score_after(k) == scores[found.parts.size - k]
-
-  if k > 0 { scores_multiply(found, scores, k - 1) }
 }

@@ -2,12 +2,17 @@
 
 part of synonyms
 
-pub proof fn original_is_a_reading(graph: Graph, document: [Text], start: Size) {
+pub proof fn original_is_a_reading(
+  graph: Graph,
+  document: [Text],
+  allowance: Allowance,
+  start: Size,
+) {
   require start + graph.query.size <= document.size
   require document[start..start + graph.query.size] == graph.query
 
   claim any found: Match {
-    graph.covers(document, found)
+    graph.covers(document, allowance, found)
       and found.score == 1.0
       and found.is_as_typed()
       and found.start == start
@@ -21,8 +26,9 @@ pub proof fn original_is_a_reading(graph: Graph, document: [Text], start: Size) 
     prove graph.nodes[k].is_at(k, graph.query)
   }
 
-  prove every k in 0..=found.parts.size { found.score_after(k) == 1.0 }
-  prove graph.covers(document, found)
+  prove every k in 0..=found.parts.size { found.score_after(k, 0) == 1.0 }
+  prove every k in 0..=found.parts.size { found.is_unbroken(k, 0) }
+  prove graph.covers(document, allowance, found)
 }
 
 // The match that takes each of the query's words as it is.

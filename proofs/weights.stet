@@ -31,3 +31,9 @@ proof fn product_is_lighter(a: F64, b: F64) {
 
   claim 0.0 <= a * b <= a and a * b <= b
 }
+
+proof fn same_product(a: F64, b: F64, weight: Score) {
+  require 0.0 <= a <= 1.0, a == b
+
+  claim a * weight == b * weight
+}

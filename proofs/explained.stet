@@ -1,0 +1,60 @@
+// The proof that following a trail back gives a match that lines up, and has the trail's score.
+
+part of synonyms
+
+// A point on the way back along a trail, with the number of parts and extra words that come after.
+spec data Mark { end: Int, node: Int, score: F64, parts: Int, extras: Int }
+
+spec fn Trail.mark(self, parts: Int, extras: Int) -> Mark {
+  Mark { end: @end, node: @node, score: @score, parts, extras }
+}
+
+// Whether one part or one extra word lies between the two marks. Both lists have the last first.
+spec fn Mark.leads_to(self, next: Mark, parts: [Part], extras: [Extra]) -> Bool {
+  if not (0 <= next.parts <= @parts <= parts.size and 0 <= next.extras <= @extras <= extras.size) {
+    return false
+  }
+
+  if @parts == next.parts + 1 and @extras == next.extras {
+    part = parts[next.parts]
+    @end == part.start < part.end == next.end and next.score == @score * part.weight
+  } else if @extras == next.extras + 1 and @parts == next.parts {
+    extra = extras[next.extras]
+    @end == extra.position == next.end - 1
+      and next.score == @score * extra.weight
+      and 0 < @node == next.node
+      and @parts > 0
+  } else {
+    false
+  }
+}
+
+proof fn marks_line_up(found: Match, marks: [Mark], parts: [Part], extras: [Extra], i: Int) {
+  require identical(found.parts, parts.reversed()), identical(found.extras, extras.reversed())
+  require 0 <= i < marks.size
+  require marks[marks.size - 1]
+    == Mark { end: found.start, node: 0, score: 1.0, parts: parts.size, extras: extras.size }
+  require every n in 1..marks.size { marks[n].leads_to(marks[n - 1], parts, extras) }
+  decreases marks.size - i
+
+  spec k = parts.size - marks[i].parts
+  spec j = extras.size - marks[i].extras
+
+  claim found.is_unbroken(k, j) and found.boundary(k, j) == marks[i].end
+  claim found.score_after(k, j) == marks[i].score
+  claim k > 0 or marks[i].node == 0
+
+  if i + 1 < marks.size {
+    marks_line_up(found, marks, parts, extras, i + 1)
+    prove marks[i + 1].leads_to(marks[i], parts, extras)
+    if marks[i + 1].parts > marks[i].parts {
+      prove identical(found.parts[k - 1], parts[marks[i].parts]) and not found.ends_with_extra(k, j)
+      prove found.score_after(k, j) == found.score_after(k - 1, j) * found.parts[k - 1].weight
+      same_product(found.score_after(k - 1, j), marks[i + 1].score, found.parts[k - 1].weight)
+    } else {
+      prove identical(found.extras[j - 1], extras[marks[i].extras]) and found.ends_with_extra(k, j)
+      prove found.score_after(k, j) == found.score_after(k, j - 1) * found.extras[j - 1].weight
+      same_product(found.score_after(k, j - 1), marks[i + 1].score, found.extras[j - 1].weight)
+    }
+  }
+}
