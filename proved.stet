@@ -1,8 +1,8 @@
 // Laws about expanding a query and then matching with it, which don't mention the graph in between.
 // This file is only here for its proofs.
 import ./synonyms {
-  Allowance, Graph, Match, Rule, Thesaurus, Part, are_distinct, has_match_for, leads,
-  original_is_a_reading, weight_never_grows, words,
+  Allowance, Graph, Match, Rule, Thesaurus, Part, are_distinct, extras_lie_between, has_match_for,
+  leads, original_is_a_reading, reported_once, weight_never_grows, words,
 }
 
 // A caller who reads the graph for itself sees only what the rules allow, and sees it once. So the
@@ -211,4 +211,76 @@ pub proof fn my_own_words_are_shown(
     and every part in found.parts { part.words == part.original }
 
   original_is_a_reading(thesaurus.expand(query), document, allowance, start)
+}
+
+// The harm to rule out: I highlight a match, and one of its words is left out or marked twice, or a
+// word outside it is marked. By `matches_are_justified`, this covers all that the searches return.
+pub proof fn each_word_is_reported_once(
+  thesaurus: Thesaurus,
+  query: [Text],
+  document: [Text],
+  allowance: Allowance,
+  found: Match,
+  at: Int,
+) {
+  require found.is_reading(thesaurus, query, document, allowance)
+
+  claim found.parts.count(part => part.start <= at < part.end)
+      + found.extras.count(extra => extra.position == at)
+    == Int(found.start <= at < found.end)
+
+  reported_once(found, query, document, found.parts.size, found.extras.size, at)
+}
+
+// The harm to rule out: a match passes over more words than I allowed, a barrier, or a word that
+// isn't between two of its parts.
+pub proof fn extra_words_stay_in_bounds(
+  thesaurus: Thesaurus,
+  query: [Text],
+  document: [Text],
+  allowance: Allowance,
+  found: Match,
+) {
+  require found.is_reading(thesaurus, query, document, allowance)
+
+  claim found.extras.size <= allowance.limit
+  claim every j, extra in found.extras {
+    extra.position < document.size
+      and not allowance.barriers.has(document[extra.position])
+      and (j == 0 or found.extras[j - 1].position < extra.position)
+      and any k in 1..found.parts.size {
+        found.parts[k - 1].end <= extra.position < found.parts[k].start
+      }
+  }
+
+  extras_lie_between(found, query, document, found.parts.size, found.extras.size)
+}
+
+// The harm to rule out: I loosen a search, and lose a result or see its score fall.
+pub proof fn raising_the_limit_loses_nothing(
+  graph: Graph,
+  document: [Text],
+  low: Allowance,
+  high: Allowance,
+) {
+  require low.limit <= high.limit, low.weight == high.weight
+  require low.free == high.free, low.barriers == high.barriers
+
+  claim if graph.match_whole(document, low) returns some(before) {
+    graph.match_whole(document, high) is some(after) and after.score >= before.score
+  }
+
+  claim if graph.find_best(document, low) returns some(before) {
+    graph.find_best(document, high) is some(after) and after.score >= before.score
+  }
+
+  claim every before in graph.find_all(document, low) {
+    any after in graph.find_all(document, high) {
+      after.start == before.start and after.end == before.end and after.score >= before.score
+    }
+  }
+
+  prove every found: Match {
+    if graph.accepts(document, low, found) { graph.covers(document, high, found) }
+  }
 }
