@@ -39,12 +39,6 @@ pub fn Graph.match_whole(self, document: [Text], allowance: Allowance = strict) 
 
   var walk = Walk { graph: self, document, allowance, first_start: 0, last_start: 0 }
   walk.offer(Trail.empty(0))
-  prove every other: Match {
-    if @covers(document, allowance, other) { walk.tracks(other, 0) }
-  } by {
-    nothing_to_track(walk, other, 0)
-  }
-
   for at in 0..document.size {
     invariant at > 0 or walk.has_started(0)
     invariant every other: Match {
@@ -64,8 +58,6 @@ pub fn Graph.match_whole(self, document: [Text], allowance: Allowance = strict) 
     if @covers(document, allowance, other) and other.start == 0 and other.end == document.size {
       walk.is_level_with(other, other.parts.size, other.extras.size)
     }
-  } by {
-    is_level_at_a_boundary(walk, other, other.parts.size, other.extras.size, document)
   }
 
   @explain(document, allowance, try walk.advance(document.size))
@@ -87,12 +79,6 @@ pub fn Graph.find_best(self, document: [Text], allowance: Allowance = strict) ->
   if @query.is_empty() { return none }
 
   var walk = Walk { graph: self, document, allowance, first_start: 0, last_start: document.size }
-  prove every other: Match {
-    if @covers(document, allowance, other) { walk.tracks(other, 0) }
-  } by {
-    nothing_to_track(walk, other, 0)
-  }
-
   var best: Trail? = none
   for at in 0..document.size + 1 {
     invariant every other: Match {

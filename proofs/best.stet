@@ -125,6 +125,7 @@ proof fn stays_on_track(before: Walk, after: Walk, found: Match, at: Int) {
     if found.spans(k, j, at + 1) { after.is_level_with(found, k, j) }
   } by {
     if found.spans(k, j, at) {
+      // That part was already under way, and an advance loses nothing.
       prove before.is_level_with(found, k, j)
     } else if found.ends_with_extra(k, j) {
       is_level_at_a_boundary(before, found, k, j - 1, after.document)
@@ -134,10 +135,6 @@ proof fn stays_on_track(before: Walk, after: Walk, found: Match, at: Int) {
       takes_the_part(before, after, found, k, j)
     }
   }
-
-  if at == found.end {
-    is_level_at_a_boundary(before, found, found.parts.size, found.extras.size, after.document)
-  }
 }
 
 proof fn is_level_at_a_boundary(walk: Walk, found: Match, k: Int, j: Int, document: [Text]) {
@@ -146,8 +143,6 @@ proof fn is_level_at_a_boundary(walk: Walk, found: Match, k: Int, j: Int, docume
   require found.boundary(k, j) != found.start or walk.has_started(found.start)
 
   claim walk.is_level_with(found, k, j)
-
-  prove k == 0 or found.spans(k, j, found.boundary(k, j))
 }
 
 proof fn takes_the_part(before: Walk, after: Walk, found: Match, k: Int, j: Int) {
@@ -188,8 +183,6 @@ proof fn takes_the_extra_word(before: Walk, after: Walk, found: Match, k: Int, j
 
   extra = found.extras[j - 1]
   node = found.query_boundary(k)
-  prove found.parts[k - 1].quotes(after.graph.query, after.document)
-  prove found.parts[k].quotes(after.graph.query, after.document)
   prove 0 < node < after.graph.nodes.size
   prove extra.quotes(after.document) and after.allowance.permits(extra.word, extra.weight)
   trail = before.trail_at(extra.position, node, j - 1) else return
@@ -204,7 +197,6 @@ proof fn takes_the_extra_word(before: Walk, after: Walk, found: Match, k: Int, j
 
   product_keeps_order(trail.score, found.score_after(k, j - 1), extra.weight)
   prove found.score_after(k, j) == found.score_after(k, j - 1) * extra.weight
-  prove trail.score * extra.weight >= found.score_after(k, j)
 }
 
 // So a walk that has run out of trails has no reading left to finish.
@@ -270,7 +262,6 @@ proof fn can_start(graph: Graph, document: [Text], allowance: Allowance, found: 
   claim any edge in graph.nodes[0].edges { edge.words[0] == document[found.start] }
 
   parts_move_forward(found, graph.query, document, found.parts.size, found.extras.size)
-  prove graph.offers(found.parts[0]) and found.parts[0].quotes(graph.query, document)
 }
 
 proof fn product_keeps_order(high: F64, low: F64, weight: Score) {

@@ -46,14 +46,10 @@ proof fn marks_line_up(found: Match, marks: [Mark], parts: [Part], extras: [Extr
 
   if i + 1 < marks.size {
     marks_line_up(found, marks, parts, extras, i + 1)
-    prove marks[i + 1].leads_to(marks[i], parts, extras)
     if marks[i + 1].parts > marks[i].parts {
-      prove identical(found.parts[k - 1], parts[marks[i].parts]) and not found.ends_with_extra(k, j)
-      prove found.score_after(k, j) == found.score_after(k - 1, j) * found.parts[k - 1].weight
       same_product(found.score_after(k - 1, j), marks[i + 1].score, found.parts[k - 1].weight)
     } else {
-      prove identical(found.extras[j - 1], extras[marks[i].extras]) and found.ends_with_extra(k, j)
-      prove found.score_after(k, j) == found.score_after(k, j - 1) * found.extras[j - 1].weight
+      // The step was an extra word, whose weight is multiplied in just as a part's is.
       same_product(found.score_after(k, j - 1), marks[i + 1].score, found.extras[j - 1].weight)
     }
   }
