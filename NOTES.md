@@ -25,14 +25,5 @@ None. The owner has settled the earlier ones as they were built.
   doesn't lower that document's best score from 1.
 - A phrase doesn't hide its words' rules. Given "new york" = "big apple" and new → big, the query
   "new york" also reads as "big york".
-- Each search may have an allowance: a limit from 0 to 100 on a match's extra words, their weight
-  (above 0, at most 1, and 0.8 by default), free words that weigh 1 but count toward the limit, and
-  barriers that are never extra. A bad limit, a bad weight or a word in both lists is refused.
-- Extra words lie only between two parts, even in `match_whole`. Each of the query's own words is a
-  part. A free word or a barrier still matches where the query or a substitute has it.
-- A score is the product of the parts' and the extra words' weights, in the document's order. Ties
-  go to the fewest extra words, the fewest substitutions, the leftmost and then the longest. A tie
-  that's still left may go either way, as may one that rounding made.
-- A match lists its extra words in order, each with its position and its weight.
 - An allowance with several faults is refused for its limit, then its weight, and then the first of
   its free words that's a barrier. A limit of 0 doesn't excuse the others.

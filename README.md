@@ -2,7 +2,8 @@
 
 A Stet package that expands a tokenized query into a graph of equivalent phrasings, and matches
 documents against it. Synonyms can be whole phrases, one-way and weighted, and they can overlap.
-Each match says which of the document's words stand for which of the query's.
+Each match says which of the document's words stand for which of the query's. A search may also
+pass over a few extra words, at a cost.
 
 Add it to a project with `stet add PATH_TO_THIS_FOLDER search/synonyms`.
 
@@ -52,6 +53,7 @@ big york couch: no match
 | `graph.find_best(document)` | Returns the best match anywhere in the document, or none. |
 | `graph.find_all(document)` | Returns the best reading of every stretch that has one, by start and then end. They may overlap. |
 | `graph.match_whole(document)` | Returns the best reading of exactly these tokens, or none. |
+| `Allowance.new(limit, weight, free, barriers)` | Says which [extra words](#extra-words) a match may have. Pass it to any of those three searches, after the document. Their default is `strict`, which allows none. |
 | `graph.edges_from(node)`, `graph.edge_count()` | Let you read the graph, as you would to query an index of your own. |
 
 Queries and documents are lists of tokens, which are compared exactly. So fold case and stem in the
@@ -67,9 +69,11 @@ same way for rules, queries and documents. `words` only splits at ASCII whitespa
   to a piece of a substitute. If several chains reach a phrase, the heaviest counts, even over a
   lighter rule for that very pair. Chains have no limit, and join any rules that share a phrase, so
   apple = fruit and apple = mac let fruit find mac. Use `:direct` if your words have several senses.
-- **A match** is a run of the document's words, with no gaps, that spells a reading of the whole
-  query. Its `score` is the product of its parts' weights, and the query's own words weigh 1. Ties
-  go to the fewest substitutions, then the leftmost match, and then the longest.
+- **A match** is a run of the document's words that spells a reading of the whole query, with no
+  gaps unless you allow extra words. Its `score` is the product of the weights of its parts and its
+  extra words, in the document's order, and the query's own words weigh 1. Ties go to the fewest
+  extra words, then the fewest substitutions, then the leftmost match, and then the longest. A tie
+  that's still left may go either way.
 - **Scores round,** since they're floats. 0.9 × 0.8 is just above 0.72, and so beats it. Two
   readings or chains that are equal only after rounding may rank either way round. A score that's
   too small for a float, as after 1,075 substitutions at 0.5, becomes 0, and ties with any other
@@ -78,38 +82,90 @@ same way for rules, queries and documents. `words` only splits at ASCII whitespa
   their `query_start` and `query_end`, its `weight`, and the positions of the `rules` that it used.
   Positions count from 0, and ends are exclusive.
 
+## Extra words
+
+An allowance is chosen for each search, so one graph serves both strict and loose searches.
+
+```stet
+import search/synonyms { Allowance, Rule, Thesaurus, words }
+
+fn main() {
+  graph = Thesaurus.new([Rule.two_way(["couch", "sofa"])]).expand(words("red couch"))
+  loose = Allowance.new(2, free: ["with"], barriers: ["without", "."])
+  found = graph.find_best(words("cheap red leather sofa"), loose) else return
+  for extra in found.extras {
+    Console.print("{extra.word} at {extra.position} weighs {extra.weight}")
+  }
+}
+```
+```text
+leather at 2 weighs 0.8
+```
+
+- **`limit`**, from 0 to 100, is the most extra words in one match, over all of its gaps together.
+- **`weight`** is what each one weighs. It's above 0 and at most 1, and is 0.8 unless given.
+- **`free`** words weigh 1 as extra words, but still count toward the limit.
+- **`barriers`** are never extra words. Any other word may be, even one that the query has.
+
+Both lists are empty unless given, and are compared exactly. Their words still match as usual where
+the query or a substitute has them. `Allowance.new` fails with an `InvalidAllowance`, which is
+`:bad_limit(limit)`, `:bad_weight(weight)` or `:free_and_barrier(word)`.
+
+Extra words lie only between two parts. They're never inside a substitute, before the first part or
+after the last, even in `match_whole`. Each of the query's own words is a part, so given "new york"
+= "big apple", "new york" can match "new to york" but not "big red apple". A match's `extras` lists
+them in order, each with its `word`, `position` and `weight`.
+
+## Speed
+
 `find_best` and `match_whole` make one pass over the document, and try each edge at most once at
-each word. `find_all` makes a pass from each word that could start a match, until no reading is
-left, so on very repetitive text it's slower by a factor of the query's length. In test/scale.stet,
-indexing 200,000 rules takes about 0.6 s, expanding a short query 4 µs, and searching a million
-ordinary words 20 ms. Those rules share no phrases. With rules that do, `expand` takes time and
-memory for every phrase that a chain reaches, at each word of the query. Given 50,000 random groups
-of three out of 100,000 words, that's 76,000 edges, 0.17 s and 30 MB a word, so limit the length of
-a query.
+each word for each number of extra words, from 0 to the limit. `find_all` makes a pass from each
+word that could start a match, until no reading is left, so on very repetitive text it's slower by a
+factor of the query's length.
+
+In test/scale.stet, indexing 200,000 rules takes about 0.6 s, expanding a short query 4 µs, and
+searching a million ordinary words 20 ms. Those rules share no phrases. With rules that do, `expand`
+takes time and memory for every phrase that a chain reaches, at each word of the query. Given 50,000
+random groups of three out of 100,000 words, that's 76,000 edges, 0.17 s and 30 MB a word, so limit
+the length of a query.
+
+Where one word in ten begins a reading, searching a million words takes about 60 ms with a limit of
+5, and 0.7 s with a limit of 100. Repetitive text costs the most. For twenty "a" and a "z" in 10,000
+"a", `find_best` takes 0.2 s with a limit of 10, and 7 s with a limit of 100.
 
 ## What's proved
 
-These hold for all rules, queries and documents. The claims are on the functions themselves and in
-[proved.stet](proved.stet), and [match_specs.stet](match_specs.stet) defines a reading.
+These hold for all rules, queries, documents and allowances. The claims are on the functions
+themselves and in [proved.stet](proved.stet), and [match_specs.stet](match_specs.stet) defines a
+reading.
 
 - **What you typed matches, and wins.** No score is above 1. `match_whole` scores the query itself
   at 1. If a document contains the query, and it isn't empty, `find_best` returns a match that
-  scores 1, and `find_all` has one for each place where it appears. Those matches use no rule, even
-  where a substitute of weight 1 would tie.
+  scores 1, and `find_all` has one for each place where it appears. Those matches use no rule and
+  have no extra word, even where a substitute of weight 1 or a free word would tie.
 - **Nothing is invented.** Each edge, and each part of a match, is either one of the query's own
   words or a whole phrase that the rules it names lead to, each followed forward. So a one-way rule
   never runs backward, and halves of synonyms never mix. Under `:direct`, it names at most one rule.
 - **Weights come from the rules.** An edge's or a part's weight is the product of the weights of the
-  rules that it names, and a match's score is the product of its parts' weights. These are products
-  of floats, from left to right, with their rounding.
-- **A match explains itself truly.** Its parts cover the whole query and the matched words in order,
-  with no gap or overlap, and quote both correctly.
+  rules that it names, and an extra word's is the allowance's, or 1 if it's free. A match's score is
+  the product of the weights of its parts and extra words. These are products of floats, from left
+  to right, with their rounding.
+- **A match explains itself truly.** Its parts cover the whole query in order, with no gap or
+  overlap. Each of the matched words is reported exactly once, in a part or as extra, and no other
+  word is. Parts and extra words are in the document's order, and quote the query and the document
+  correctly.
+- **Extra words keep to your allowance.** They never exceed its limit or include a barrier, and each
+  lies between two parts, so none splits a substitute.
 - **The graph has every substitute that the rules allow, once,** at the weight of its heaviest
   chain. So its edges number the sum of the alternatives, and not their product.
-- **No reading is missed.** Take any reading that the rules allow, by any chains. If it's the whole
-  document, `match_whole` finds a match that scores at least as well. If it's anywhere in the
-  document, and the query isn't empty, so does `find_best`, and `find_all` has such a match for that
-  very stretch. `find_all` lists each stretch once, by start and then end.
+- **No reading is missed.** Take any reading that the rules allow, by any chains, with any extra
+  words that the allowance permits. If it's the whole document, `match_whole` finds a match that
+  scores at least as well. If it's anywhere in the document, and the query isn't empty, so does
+  `find_best`, and `find_all` has such a match for that very stretch. `find_all` lists each stretch
+  once, by start and then end. If the scores are equal, the match that's found has no more extra
+  words than that reading.
+- **Raising the limit never loses a stretch or lowers its score** in `find_all` or `match_whole`.
+  `find_best` may then choose another stretch, but never one with a lower score.
 - **An empty query finds nothing,** with `find_best` or `find_all`.
 - **Every call finishes,** even with circular rules, **and none panics** if its arguments are as
   below.
@@ -117,26 +173,30 @@ These hold for all rules, queries and documents. The claims are on the functions
   that they should, and on no other.
 - `Thesaurus.new` accepts a list exactly when all of its rules are valid, and keeps them as given.
   A refusal names the first bad rule, and a problem that it really has.
+- `Allowance.new` accepts its arguments exactly when they're valid, and keeps them as given. A
+  refusal names a problem that they really have.
 
 The proofs start from lists of tokens, so how `words` splits a text is only tested. They don't limit
 time or memory, and a program can still run out of memory.
 
 ## What's checked at run time
 
-`edges_from` panics unless its node is from 0 to `query.size`. If you build a `Match` or a `Part`
-yourself, its score or weight has to be from 0 to 1.
+`edges_from` panics unless its node is from 0 to `query.size`. If you build a `Match`, a `Part` or
+an `Extra` yourself, its score or weight has to be from 0 to 1.
 
 ## What's only tested
 
 The other ties are compared with a slow model that lists every reading
 ([tests/model.tests](tests/model.tests)). Unless rounding made the tie:
 
-- Of two matches with the same score that both use rules, the one with fewer substitutions wins.
+- Of two matches with the same score and as many extra words, the one with fewer substitutions wins.
 - After that, `find_best` takes the leftmost, and then the longest.
 - Of two chains with the same weight, an edge or a part names the shorter.
 
-The model also checks the graph and every match, with weights that multiply exactly, that round
-(such as 0.9 and 0.6) and that underflow. Weights and scores have to agree to the bit.
+The model also checks the graph and every match, with and without an allowance, and with weights
+that multiply exactly, that round (such as 0.9 and 0.6) and that underflow. Weights and scores have
+to agree to the bit. That a search with no allowance has a limit of 0, and that the weight is 0.8
+unless given, are only tested too.
 
 `words` is tested on generated texts, and on every character up to Unicode's last space.
 [test/scale.stet](test/scale.stet) checks the answers for large and hostile inputs, and prints their
