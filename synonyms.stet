@@ -10,5 +10,5 @@ must terminate
 
 import ./phrase_index { PhraseIndex }
 
-part rules, chains, agenda, thesaurus, graph, allowance, walk, matches, match_specs
+part rules, phrase_list, chains, agenda, thesaurus, graph, allowance, walk, matches, match_specs
 part proofs/weights, proofs/complete, proofs/best, proofs/explained, proofs/extras, proofs/original

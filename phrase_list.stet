@@ -1,0 +1,55 @@
+// The phrases that name one thing, which a match has to keep whole.
+
+part of synonyms
+
+// Every graph shares the index, so expanding a query doesn't take longer as the list grows. An
+// empty list has none, since a constant can't hold a Frozen, and a caller's thesaurus may be a
+// constant.
+pub type PhraseList { index: Frozen<PhraseIndex>? }
+  claim every phrase: Phrase {
+    if @has(phrase) { phrase.size >= 2 }
+  }
+
+// Whether the phrase is listed.
+pub spec fn PhraseList.has(self, phrase: [Text]) -> Bool {
+  @index is some(index) and not index.get(phrase).is_empty()
+}
+
+// `phrase` is the position of the first one with fewer than two words, counting from 0.
+pub data ShortPhrase { phrase: Size, words: Phrase }
+
+ShortPhrase is Shown {
+  fn text(self) -> Text {
+    "listed phrase {@phrase} needs at least two words, but is \"{@words.join(" ")}\""
+  }
+}
+
+// Pass the result to `Thesaurus.new`, with the rules.
+pub fn PhraseList.new(phrases: [Phrase]) -> PhraseList fails ShortPhrase {
+  claim succeeds == every phrase in phrases { phrase.size >= 2 }
+  claim if succeeds {
+    every phrase: Phrase { result.has(phrase) == phrases.has(phrase) }
+  }
+
+  claim if fails ShortPhrase { phrase: first, words: short } {
+    first < phrases.size
+      and short == phrases[first]
+      and short.size < 2
+      and every phrase in phrases[..first] { phrase.size >= 2 }
+  }
+
+  if phrases.is_empty() { return nothing_listed }
+
+  var index = PhraseIndex.new()
+  for id, phrase in phrases {
+    invariant every other: Phrase { index.get(other).is_empty() != phrases[..id].has(other) }
+
+    if phrase.size < 2 { fail ShortPhrase { phrase: id, words: phrase } }
+    index.add(phrase, id)
+  }
+
+  PhraseList { index: Frozen.of(index) }
+}
+
+// Lists no phrase. It's what a thesaurus uses if it isn't given a list.
+pub const nothing_listed: PhraseList = PhraseList { index: none }

@@ -1,0 +1,25 @@
+import synonyms { PhraseList, ShortPhrase, words }
+
+test "a phrase of fewer than two words is refused, and the first one is named" {
+  expect PhraseList.new([words("hot dog"), words("sofa")]) fails ShortPhrase {
+    phrase: 1,
+    words: ["sofa"],
+  }
+
+  expect PhraseList.new([words("hot dog"), words("")]) fails ShortPhrase { phrase: 1, words: [] }
+  expect PhraseList.new([words("dog"), words("")]) fails ShortPhrase { phrase: 0, .. }
+}
+
+test "a token with a space in it is one word" {
+  expect PhraseList.new([["hot dog"]]) fails ShortPhrase { phrase: 0, .. }
+}
+
+test "a list may be empty, or have a phrase twice" {
+  _ = PhraseList.new([])
+  _ = PhraseList.new([words("hot dog"), words("hot dog")])
+}
+
+test "a refusal says which phrase is too short" {
+  expect "{ShortPhrase { phrase: 1, words: ["sofa"] }}"
+    == "listed phrase 1 needs at least two words, but is \"sofa\""
+}
