@@ -67,7 +67,7 @@ fn Node.new(take edges: List<Edge>) -> Node {
   Node { edges, index }
 }
 
-pub type Graph { pub readonly query: Phrase, nodes: List<Node> }
+pub type Graph { pub readonly query: Phrase, nodes: List<Node>, listed: PhraseList }
   claim @nodes.size == @query.size
   claim every at, node in @nodes { node.is_at(at, @query) }
 

@@ -37,8 +37,9 @@ pub fn Graph.match_whole(self, document: [Text], allowance: Allowance = strict) 
     }
   }
 
-  var walk = Walk { graph: self, document, allowance, first_start: 0, last_start: 0 }
-  walk.offer(Trail.empty(0))
+  joints = @listed.find_joints(document)
+  var walk = Walk { graph: self, document, allowance, joints, first_start: 0, last_start: 0 }
+  walk.offer(Trail.empty(0, joints))
   for at in 0..document.size {
     invariant at > 0 or walk.has_started(0)
     invariant every other: Match {
@@ -78,7 +79,16 @@ pub fn Graph.find_best(self, document: [Text], allowance: Allowance = strict) ->
 
   if @query.is_empty() { return none }
 
-  var walk = Walk { graph: self, document, allowance, first_start: 0, last_start: document.size }
+  joints = @listed.find_joints(document)
+  var walk = Walk {
+    graph: self,
+    document,
+    allowance,
+    joints,
+    first_start: 0,
+    last_start: document.size,
+  }
+
   var best: Trail? = none
   for at in 0..document.size + 1 {
     invariant every other: Match {
@@ -89,7 +99,7 @@ pub fn Graph.find_best(self, document: [Text], allowance: Allowance = strict) ->
       }
     }
 
-    if at < document.size and @may_start_with(document[at]) { walk.offer(Trail.empty(at)) }
+    if at < document.size and @may_start_with(document[at]) { walk.offer(Trail.empty(at, joints)) }
     spec before = walk
     finished = walk.advance(at)
     prove every other: Match {
@@ -134,6 +144,7 @@ pub fn Graph.find_all(self, document: [Text], allowance: Allowance = strict) -> 
     can_start(self, document, allowance, other)
   }
 
+  joints = @listed.find_joints(document)
   var matches = List<Match>()
   for start, word in document {
     invariant every found in matches {
@@ -146,7 +157,9 @@ pub fn Graph.find_all(self, document: [Text], allowance: Allowance = strict) -> 
       }
     }
 
-    if @may_start_with(word) { matches.append(@find_from(document, allowance, start)) }
+    if @may_start_with(word) {
+      matches.append(@find_from(document, allowance, joints, start))
+    }
   }
 
   matches
@@ -154,7 +167,13 @@ pub fn Graph.find_all(self, document: [Text], allowance: Allowance = strict) -> 
 
 // Returns the best reading of each stretch that begins at `start`, shortest first. Each start has
 // its own walk, so that a better match can't hide one that ends where it does.
-fn Graph.find_from(self, document: [Text], allowance: Allowance, start: Size) -> List<Match> {
+fn Graph.find_from(
+  self,
+  document: [Text],
+  allowance: Allowance,
+  joints: Joints,
+  start: Size,
+) -> List<Match> {
   proved require start <= document.size
 
   claim every found in result {
@@ -167,8 +186,16 @@ fn Graph.find_from(self, document: [Text], allowance: Allowance, start: Size) ->
   }
 
   var matches = List<Match>()
-  var walk = Walk { graph: self, document, allowance, first_start: start, last_start: start }
-  walk.offer(Trail.empty(start))
+  var walk = Walk {
+    graph: self,
+    document,
+    allowance,
+    joints,
+    first_start: start,
+    last_start: start,
+  }
+
+  walk.offer(Trail.empty(start, joints))
   prove every other: Match {
     if @covers(document, allowance, other) and other.start == start {
       walk.tracks(other, start) and start <= other.end

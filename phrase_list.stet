@@ -53,3 +53,23 @@ pub fn PhraseList.new(phrases: [Phrase]) -> PhraseList fails ShortPhrase {
 
 // Lists no phrase. It's what a thesaurus uses if it isn't given a list.
 pub const nothing_listed: PhraseList = PhraseList { index: none }
+
+// The gaps in one document that are between two words of a listed phrase. Gap i is before word i.
+// A match takes a piece of a phrase just if it has a part on only one side of such a joint.
+type Joints { is_joint: List<Bool> = [] }
+
+fn Joints.has(self, gap: Int) -> Bool { @is_joint.get(gap) == true }
+
+fn PhraseList.find_joints(self, document: [Text]) -> Joints {
+  index = @index else return Joints {}
+  var is_joint = List<Bool>()
+  for start in 0..document.size {
+    for size in index.prefix_sizes(document[start..]) {
+      // If an earlier phrase reaches past `start`, its gaps are marked already.
+      is_joint.grow_to(start + 1, false)
+      is_joint.grow_to(start + size, true)
+    }
+  }
+
+  Joints { is_joint }
+}

@@ -10,6 +10,7 @@ pub type Chaining = chained | direct
 pub type Thesaurus {
   pub readonly rules: List<Rule>,
   pub readonly chaining: Chaining,
+  pub readonly listed: PhraseList,
 
   // Each rule's position, under each phrase of its `from`. Its `to` isn't filed, so nothing can
   // follow the rule backward.
@@ -52,8 +53,12 @@ InvalidRule is Shown {
   fn text(self) -> Text { "synonym rule {@rule} is invalid: {@problem}" }
 }
 
-pub fn Thesaurus.new(take rules: List<Rule>, chaining: Chaining = :chained) -> Thesaurus
-    fails InvalidRule {
+// Searches keep the `listed` phrases whole. Those make no synonyms, and add no edges to a graph.
+pub fn Thesaurus.new(
+  take rules: List<Rule>,
+  chaining: Chaining = :chained,
+  listed: PhraseList = nothing_listed,
+) -> Thesaurus fails InvalidRule {
   claim succeeds == every rule in old rules { rule.is_valid() }
   claim if succeeds {
     identical(result.rules, old rules) and result.chaining == chaining
@@ -73,7 +78,7 @@ pub fn Thesaurus.new(take rules: List<Rule>, chaining: Chaining = :chained) -> T
     for phrase in rule.from { triggers.add(phrase, id) }
   }
 
-  Thesaurus { rules, chaining, triggers }
+  Thesaurus { rules, chaining, listed, triggers }
 }
 
 // Returns the graph of all the query's readings. It doesn't borrow the thesaurus or the query.
@@ -104,7 +109,7 @@ pub fn Thesaurus.expand(self, query: [Text]) -> Graph {
     nodes.push(Node.new(edges))
   }
 
-  Graph { query, nodes }
+  Graph { query, nodes, listed: @listed }
 }
 
 // Returns one edge for each other phrase that can stand for `query[from..to]`, best first.

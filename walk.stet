@@ -10,10 +10,30 @@ type Trail {
   score: Score,
   extras: ExtraCount,
   substitutions: Size,
+  next: Next,
   last: Step?,
 }
   claim @substitutions > 0 or @extras > 0 or @score == 1.0
   claim @substitutions <= @end
+
+// What a trail may take next, so as to keep listed phrases whole. At a joint it has to go on as it
+// came, by a `part` after a part, and by an `extra` word after one of those. A trail that starts at
+// a joint has already taken a piece, so it's only a match if every step is the query's `own_word`.
+type Next = anything | part | extra | own_word
+
+fn Next.allows_edge(self, edge: Edge) -> Bool {
+  match self {
+    :anything | :part => true
+    :extra => false
+    :own_word => edge.is_original()
+  }
+}
+
+fn Next.allows_extra(self) -> Bool { self is :anything | :extra }
+
+fn Next.after_part(self, is_at_joint: Bool) -> Next {
+  if self is :own_word { :own_word } else if is_at_joint { :part } else { :anything }
+}
 
 // How a trail goes on from `before`: by the edge at this position among those that leave its node,
 // or by staying at that node and passing over a word of this weight.
@@ -44,31 +64,34 @@ spec fn Trail.is_sound(self, graph: Graph, document: [Text], allowance: Allowanc
   }
 }
 
-fn Trail.empty(at: Size) -> Trail {
-  Trail { start: at, end: at, node: 0, score: 1.0, extras: 0, substitutions: 0, last: none }
+fn Trail.empty(at: Size, joints: Joints) -> Trail {
+  next: Next = if joints.has(at) { :own_word } else { :anything }
+  Trail { start: at, end: at, node: 0, score: 1.0, extras: 0, substitutions: 0, next, last: none }
 }
 
 // The trail that goes on from `before` by an edge, which is at position `id` in its node.
-fn Trail.after(before: Frozen<Trail>, id: Size, edge: Edge) -> Trail {
+fn Trail.after(before: Frozen<Trail>, id: Size, edge: Edge, joints: Joints) -> Trail {
   proved require before.end + edge.words.size <= 1 << 48
 
   claim result.end == before.end + edge.words.size and result.node == edge.to
   claim result.score == before.score * edge.weight and result.extras == before.extras
   claim result.substitutions == before.substitutions + Int(edge.chain is not none)
 
+  end = before.end + edge.words.size
   Trail {
     start: before.start,
-    end: before.end + edge.words.size,
+    end,
     node: edge.to,
     score: before.score * edge.weight,
     extras: before.extras,
     substitutions: before.substitutions + Int(not edge.is_original()),
+    next: before.next.after_part(joints.has(end)),
     last: Step { before, move: :edge(id) },
   }
 }
 
 // The trail that goes on from `before` by taking the next word as an extra one.
-fn Trail.after_extra(before: Frozen<Trail>, weight: Score) -> Trail {
+fn Trail.after_extra(before: Frozen<Trail>, weight: Score, joints: Joints) -> Trail {
   proved require before.end < 1 << 48 and before.extras < max_limit
 
   Trail {
@@ -78,6 +101,7 @@ fn Trail.after_extra(before: Frozen<Trail>, weight: Score) -> Trail {
     score: before.score * weight,
     extras: before.extras + 1,
     substitutions: before.substitutions,
+    next: if joints.has(before.end + 1) { :extra } else { :anything },
     last: Step { before, move: :extra(weight) },
   }
 }
@@ -93,13 +117,18 @@ fn Trail.beats(self, other: Trail) -> Bool {
   (@extras, @substitutions, @start) < (other.extras, other.substitutions, other.start)
 }
 
-// What decides how a trail can go on: its node, and how many extra words it has used. A better
-// score can't make up for more of those, since the limit may stop that trail later.
-type State { node: Size, extras: ExtraCount }
+// What decides how a trail can go on: its node, how many extra words it has used, and what it may
+// take next. A better score can't make up for those, since the limit or a listed phrase may stop
+// that trail later.
+type State { node: Size, extras: ExtraCount, next: Next }
 
 // Nothing goes on from the last node, so all the trails that reach it share one state.
-fn Graph.state_at(self, node: Size, extras: ExtraCount) -> State {
-  State { node, extras: if node == @query.size { 0 } else { extras } }
+fn Graph.state_at(self, node: Size, extras: ExtraCount, next: Next) -> State {
+  if node == @query.size {
+    State { node, extras: 0, next: :anything }
+  } else {
+    State { node, extras, next }
+  }
 }
 
 // The trails that are under way, by where they end in the document and then by their state. Two
@@ -109,6 +138,7 @@ type Walk {
   graph: read Graph,
   document: [Text],
   allowance: read Allowance,
+  joints: read Joints,
 
   // Every trail starts between these two positions.
   first_start: Size,
@@ -119,7 +149,7 @@ type Walk {
   claim every end, rivals in @trails {
     every state, trail in rivals {
       trail.end == end
-        and state == @graph.state_at(trail.node, trail.extras)
+        and state == @graph.state_at(trail.node, trail.extras, trail.next)
         and @first_start <= trail.start <= @last_start
         and trail.is_sound(@graph, @document, @allowance)
     }
@@ -133,14 +163,14 @@ fn Walk.offer(edit self, take trail: Trail) {
   claim @keeps_up_with(old self, -1)
     and @has_trail(old trail.end, old trail.node, (old trail).standing())
 
-  state = @graph.state_at(trail.node, trail.extras)
+  state = @graph.state_at(trail.node, trail.extras, trail.next)
   edit rivals = @trails.get_or_insert(trail.end, Map())
   if rivals.get(state) is some(rival) and not trail.beats(rival.value) { return }
   rivals[state] = Frozen.of(trail)
 }
 
 // Extends each trail that ends at `at`, and returns the one that has reached the last node there,
-// if any has. Call it for each position in turn.
+// if any has and it may end there. Call it for each position in turn.
 fn Walk.advance(edit self, at: Size) -> Trail? {
   claim if result is some(trail) {
     trail.is_sound(@graph, @document, @allowance)
@@ -153,7 +183,7 @@ fn Walk.advance(edit self, at: Size) -> Trail? {
   claim @has_advanced(old self, at)
 
   var arrived = try @trails.swap_remove(at)
-  finished = arrived.swap_remove(@graph.state_at(@graph.query.size, 0))
+  finished = arrived.swap_remove(@graph.state_at(@graph.query.size, 0, :anything))
   for _, trail in arrived {
     invariant @keeps_up_with(old self, at)
     invariant every state, done in arrived {
@@ -164,7 +194,11 @@ fn Walk.advance(edit self, at: Size) -> Trail? {
     @pass_over(trail)
   }
 
-  finished?.value
+  // To end at a joint takes a piece of a phrase, which only the query's own wording may do. That
+  // beats every other trail, so it's the one that was kept.
+  best = try finished
+  if @joints.has(at) and not best.is_as_typed() { return none }
+  best.value
 }
 
 // Offers a trail that takes the next word as an extra one, if that's allowed. A trail at node 0 has
@@ -176,13 +210,13 @@ fn Walk.pass_over(edit self, trail: Frozen<Trail>) {
 
   claim @keeps_up_with(old self, -1) and @has_passed_over(trail.value)
 
-  if trail.extras >= @allowance.limit or trail.node == 0 { return }
+  if trail.extras >= @allowance.limit or trail.node == 0 or not trail.next.allows_extra() { return }
   word = @document.get(trail.end) else return
   weight = @allowance.weigh(word) else return
-  @offer(Trail.after_extra(trail, weight))
+  @offer(Trail.after_extra(trail, weight, @joints))
 }
 
-// Offers a longer trail for each edge whose words all come next in the document.
+// Offers a longer trail for each edge that it may take, and whose words all come next.
 fn Walk.extend(edit self, trail: Frozen<Trail>) {
   proved require trail.is_sound(@graph, @document, @allowance)
     and @first_start <= trail.start <= @last_start
@@ -205,7 +239,8 @@ fn Walk.extend(edit self, trail: Frozen<Trail>) {
       invariant @keeps_up_with(earlier, -1)
       invariant every done in ids[..j] { @has_taken(trail.value, node.edges[done]) }
 
-      @offer(Trail.after(trail, id, node.edges[id]))
+      edge = node.edges[id]
+      if trail.next.allows_edge(edge) { @offer(Trail.after(trail, id, edge, @joints)) }
     }
   }
 

@@ -28,7 +28,7 @@ spec fn Match.standing_after(self, k: Int, j: Int) -> Standing {
 spec fn Walk.trail_at(self, end: Int, node: Int, extras: Int) -> Trail? {
   if not (0 <= node <= @graph.nodes.size and 0 <= extras <= max_limit) { return none }
   rivals = try @trails.get(end)
-  rivals.get(@graph.state_at(node, extras))?.value
+  rivals.get(@graph.state_at(node, extras, :anything))?.value
 }
 
 // Whether the walk has a trail that ends at this position and node, stands at least this well, and
