@@ -2,7 +2,7 @@
 // from the spec, the README and NOTES.md, and calls nothing in the package.
 
 import random
-import synonyms { Allowance, Chaining, Match, Rule, Thesaurus, strict }
+import synonyms { Allowance, Chaining, Match, PhraseList, Rule, Thesaurus, strict }
 
 // One of the query's words, or a whole substitute.
 type Piece { words: List<Text>, weight: F64 }
@@ -80,6 +80,33 @@ fn model_readings(rules: [Rule], chaining: Chaining, query: [Text]) -> List<Read
 
 type Outline { start: Int, end: Int, score: F64, extras: Int, substitutions: Int }
 
+// A match, and the positions of the words that its parts hold.
+type Layout { outline: Outline, held: List<Int> }
+
+// Whether the words that are held include some of a listed phrase's, but not all, anywhere that it
+// stands in the document.
+fn holds_a_piece(held: [Int], document: [Text], listed: [List<Text>]) -> Bool {
+  for phrase in listed {
+    for start in 0..=document.size - phrase.size {
+      end = start + phrase.size
+      count = held.count(at => start <= at < end)
+      if document[start..end] == phrase and 0 < count < phrase.size { return true }
+    }
+  }
+
+  false
+}
+
+// Leaves out the false hits. What was typed, with nothing between, is never one.
+fn model_kept(layouts: [Layout], document: [Text], listed: [List<Text>]) -> List<Outline> {
+  layouts
+    .filter(
+      layout => (layout.outline.substitutions == 0 and layout.outline.extras == 0)
+        or not holds_a_piece(layout.held, document, listed)
+    )
+    .map(layout => layout.outline)
+}
+
 // Lists every way to go on from `so_far` by laying the pieces on the document, with any extra words
 // between them. The first piece comes next, and the last one ends the match. It adds each score on
 // the way to `scores`.
@@ -88,23 +115,25 @@ fn model_layouts(
   document: [Text],
   terms: Terms,
   so_far: Outline,
+  take held: List<Int>,
   edit scores: List<F64>,
-) -> List<Outline> {
+) -> List<Layout> {
   piece = pieces[0]
   end = so_far.end + piece.words.size
   if end > document.size or document[so_far.end..end] != piece.words { return [] }
   var next = Outline { ..so_far, end, score: so_far.score * piece.weight }
   scores.push_unique(next.score)
-  if pieces.size == 1 { return [next] }
+  for at in so_far.end..end { held.push(at) }
+  if pieces.size == 1 { return [Layout { outline: next, held }] }
 
-  var layouts = model_layouts(pieces[1..], document, terms, next, edit scores)
+  var layouts = model_layouts(pieces[1..], document, terms, next, held, edit scores)
   for word in document[end..] {
     if next.extras == terms.limit or terms.barriers.has(word) { break }
     next.end += 1
     next.extras += 1
     next.score *= terms.weight_of(word)
     scores.push_unique(next.score)
-    layouts.append(model_layouts(pieces[1..], document, terms, next, edit scores))
+    layouts.append(model_layouts(pieces[1..], document, terms, next, held, edit scores))
   }
 
   layouts
@@ -116,13 +145,13 @@ fn model_matches(
   document: [Text],
   terms: Terms,
   edit scores: List<F64>,
-) -> List<Outline> {
-  var matches = List<Outline>()
+) -> List<Layout> {
+  var matches = List<Layout>()
   for start in 0..document.size {
     for reading in readings {
       substitutions = reading.substitutions
       empty = Outline { start, end: start, score: 1.0, extras: 0, substitutions }
-      matches.append(model_layouts(reading.pieces, document, terms, empty, edit scores))
+      matches.append(model_layouts(reading.pieces, document, terms, empty, [], edit scores))
     }
   }
 
@@ -218,6 +247,17 @@ fn expect_true_parts(
   expect extras == found.extras.size and extras <= terms.limit
 }
 
+// Checks that the reading which is shown keeps the phrases whole, and not just one that ties with
+// it.
+fn expect_no_piece(found: Match, query: [Text], document: [Text], listed: [List<Text>]) {
+  var held = List<Int>()
+  for part in found.parts {
+    for at in part.start..part.end { held.push(at) }
+  }
+
+  expect document[found.start..found.end] == query or not holds_a_piece(held, document, listed)
+}
+
 // With only three words, phrases often overlap and rules often form circles.
 fn random_words(edit rng: random.Rng, most: Int) -> List<Text> {
   List.filled_by(1 + rng.below(most), _ => "w{rng.below(3)}")
@@ -276,12 +316,25 @@ fn spelling(edit rng: random.Rng, reading: Reading, is_loose: Bool) -> List<Text
   spelled
 }
 
+// Most of the phrases are cut from the document, so that they stand in it, and often overlap.
+fn random_list(edit rng: random.Rng, document: [Text]) -> List<List<Text>> {
+  List.filled_by(1 + rng.below(3), _ => {
+    start = rng.below(document.size - 1)
+    if rng.below(4) == 0 {
+      random_words(edit rng, 2) + random_words(edit rng, 1)
+    } else {
+      copy document[start..].first_items(2 + rng.below(3))
+    }
+  })
+}
+
 // Returns the model's best match for each stretch. Only a loose search may have extra words.
 fn compare_with_model(
   seed: u64,
   chaining: Chaining,
   weights: Weights,
   is_loose: Bool,
+  has_list: Bool = false,
 ) -> List<Outline> {
   var rng = random.new(seed)
   rules = List.filled_by(rng.below(6), _ => random_rule(edit rng, weights))
@@ -304,10 +357,12 @@ fn compare_with_model(
   }
 
   var scores_on_the_way = List<F64>()
-  matches = model_matches(readings, document, terms, edit scores_on_the_way)
+  listed = if has_list { random_list(edit rng, document) } else { List<List<Text>>() }
+  layouts = model_matches(readings, document, terms, edit scores_on_the_way)
+  matches = model_kept(layouts, document, listed)
   may_tie = may_round_to_a_tie(scores_on_the_way)
 
-  thesaurus = Thesaurus.new(rules, chaining)
+  thesaurus = Thesaurus.new(rules, chaining, PhraseList.new(listed))
   graph = thesaurus.expand(query)
   var expected = List<Outline>()
   for start in 0..document.size {
@@ -316,9 +371,17 @@ fn compare_with_model(
       if model_best(matches.filter(found => found.start == start and found.end == end))
           is some(found) {
         expected.push(found)
+      }
+
+      // As a whole document, the stretch has only the listed phrases that lie within it.
+      spanning =
+        layouts.filter(layout => layout.outline.start == start and layout.outline.end == end)
+      within = spanning.map(layout => Layout { ..layout, held: layout.held.map(at => at - start) })
+      if model_best(model_kept(within, stretch, listed)) is some(found) {
         whole = graph.match_whole(stretch, allowance) else panic("the model reads {stretch}")
         expect_outline(whole, Outline { ..found, start: 0, end: stretch.size }, may_tie)
         expect_true_parts(whole, thesaurus, query, stretch, terms)
+        expect_no_piece(whole, query, stretch, listed)
       } else {
         expect graph.match_whole(stretch, allowance) is none
       }
@@ -330,13 +393,17 @@ fn compare_with_model(
   for i, found in all {
     expect_outline(found, expected[i], may_tie)
     expect_true_parts(found, thesaurus, query, document, terms)
+    expect_no_piece(found, query, document, listed)
   }
 
   best = graph.find_best(document, allowance)
   winner = model_best(matches)
   expect best?.score == winner?.score and best?.extras.size == winner?.extras
   expect best.map(outline) == winner or may_tie
-  if best is some(found) { expect_true_parts(found, thesaurus, query, document, terms) }
+  if best is some(found) {
+    expect_true_parts(found, thesaurus, query, document, terms)
+    expect_no_piece(found, query, document, listed)
+  }
 
   if terms.limit == 0 {
     expect best == graph.find_best(document) and all == graph.find_all(document)
@@ -346,7 +413,13 @@ fn compare_with_model(
 }
 
 test "the package agrees with the model" (seed: u64, chaining: Chaining, weights: Weights) {
-  _ = compare_with_model(seed, chaining, weights, is_loose: each(false, true))
+  _ = compare_with_model(
+    seed,
+    chaining,
+    weights,
+    is_loose: each(false, true),
+    has_list: each(false, true),
+  )
 }
 
 test "it agrees on a fixed set of cases, which have plenty of substitutes" {
@@ -371,6 +444,25 @@ test "it agrees on a fixed set of loose searches, which mix substitutes and extr
   }
 
   expect mixed > 500
+}
+
+test "it agrees on a fixed set of searches with a list, which both loses stretches and lowers scores" {
+  weights = each(Weights.all)
+  var lost = 0, lowered = 0
+  for seed in 0..1_500 {
+    is_loose = seed % 4 != 0
+    kept = compare_with_model(u64(seed), :chained, weights, is_loose, has_list: true)
+    for before in compare_with_model(u64(seed), :chained, weights, is_loose) {
+      if kept.first_where(found => found.start == before.start and found.end == before.end)
+          is some(after) {
+        lowered += Int(after.score < before.score)
+      } else {
+        lost += 1
+      }
+    }
+  }
+
+  expect lost > 500 and lowered > 20
 }
 
 // Returns how many of the edges needed more than one rule.
