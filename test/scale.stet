@@ -1,6 +1,6 @@
 // Runs large and hostile inputs through the package, checks the answers and prints the times.
 import random
-import synonyms { Allowance, Phrase, Rule, Thesaurus, words }
+import synonyms { Allowance, Phrase, PhraseList, Rule, Thesaurus, words }
 
 fn timed(label: Str, holds: fn() -> Bool) {
   start = Clock.monotonic()
@@ -8,8 +8,8 @@ fn timed(label: Str, holds: fn() -> Bool) {
   Console.print("{(Clock.monotonic() - start).ms()} ms: {label}")
 }
 
-fn thesaurus_of(take rules: List<Rule>) -> Thesaurus {
-  Thesaurus.new(rules) catch _ { panic("these rules are valid") }
+fn thesaurus_of(take rules: List<Rule>, phrases: [Phrase] = []) -> Thesaurus {
+  Thesaurus.new(rules, listed: PhraseList.new(phrases)) catch _ { panic("these are all valid") }
 }
 
 fn up_to(limit: Int) -> Allowance {
@@ -110,9 +110,69 @@ fn many_ways_to_choose() {
   })
 }
 
+fn long_list() {
+  // The lower numbers are the commoner words, so nearly every word begins a listed phrase, and the
+  // common ones begin phrases of every size.
+  var rng = random.new(2)
+  phrases = List.filled_by(100_000, _ => common_words(edit rng, 2 + rng.below(4)))
+  rules: List<Rule> = [Rule.two_way(["couch", "sofa"]), Rule.one_way("couch", ["settee"], 0.5)]
+  var thesaurus = thesaurus_of([])
+  timed("index 100,000 listed phrases", () => {
+    thesaurus = thesaurus_of(rules, phrases + [words("sofa bed")])
+    thesaurus.rules.size == 2
+  })
+
+  timed("expand and search 100,000 times with that list", () => {
+    var hits = 0
+    for _ in 0..100_000 {
+      hits += thesaurus.expand(words("couch")).find_all(words("sofa bed or sofa")).size
+    }
+
+    hits == 100_000
+  })
+
+  // Every hundredth word begins a false hit.
+  var document = List<Text>()
+  for _ in 0..10_000 {
+    document.append(common_words(edit rng, 98) + words("sofa bed"))
+  }
+
+  document.append(words("settee cover"))
+
+  graph = thesaurus.expand(words("couch"))
+  timed("find_best in 1,000,000 words with that list", () => {
+    graph.find_best(document)?.start == 1_000_000
+  })
+
+  loose = thesaurus.expand(words("couch cover"))
+  timed("find_all in 1,000,000 words with that list, and a limit of 5", () => {
+    loose.find_all(document, up_to(5)).map(found => Int(found.start)) == [1_000_000]
+  })
+}
+
+fn common_words(edit rng: random.Rng, count: Size) -> Phrase {
+  List.filled_by(count, _ => "w{rng.below(1 + rng.below(1 + rng.below(50_000)))}")
+}
+
+// Each phrase overlaps the next, so a match would have to hold all of them or none.
+fn overlapping_phrases() {
+  thesaurus = thesaurus_of([Rule.one_way("a", ["b"])], [words("b b"), words("b b b")])
+  timed("find_best in 1,000,000 words of overlapping phrases, with a limit of 100", () => {
+    document = repeated("b", 1_000_000) + words("or b b")
+    thesaurus.expand(words("a a")).find_best(document, up_to(100))?.start == 1_000_001
+  })
+
+  timed("match_whole for 200,000 words of overlapping phrases", () => {
+    graph = thesaurus.expand(repeated("a", 200_000))
+    graph.match_whole(repeated("b", 200_000), up_to(100))?.parts.size == 200_000
+  })
+}
+
 fn main() {
   ordinary_use()
   tangled_rules()
   repetitive_text()
   many_ways_to_choose()
+  long_list()
+  overlapping_phrases()
 }
