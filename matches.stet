@@ -101,7 +101,9 @@ pub fn Graph.find_best(self, document: [Text], allowance: Allowance = strict) ->
 
     if at < document.size and @may_start_with(document[at]) { walk.offer(Trail.empty(at, joints)) }
     spec before = walk
-    finished = walk.advance(at)
+
+    // At most words no trail is under way, and it's quicker not to make the call.
+    finished = if walk.trails.is_empty() { none } else { walk.advance(at) }
     prove every other: Match {
       if @covers(document, allowance, other) {
         walk.tracks(other, at + 1)

@@ -53,5 +53,7 @@ pub fn PhraseIndex.prefix_sizes(self, words: [Text]) -> List<Size> {
 
   first = words.first() else return []
   sizes = @sizes.get(first) else return []
-  sizes.filter(size => size <= words.size and @ids.has(words[..size]))
+
+  // A phrase of one word has been found already, and needs no second lookup.
+  sizes.filter(size => size == 1 or (size <= words.size and @ids.has(words[..size])))
 }

@@ -119,15 +119,17 @@ fn Trail.beats(self, other: Trail) -> Bool {
 
 // What decides how a trail can go on: its node, how many extra words it has used, and what it may
 // take next. A better score can't make up for those, since the limit or a listed phrase may stop
-// that trail later.
-type State { node: Size, extras: ExtraCount, next: Next }
+// that trail later. The three are packed into one number, which is quicker to look up.
+type State = Int
 
 // Nothing goes on from the last node, so all the trails that reach it share one state.
 fn Graph.state_at(self, node: Size, extras: ExtraCount, next: Next) -> State {
+  proved require node <= @query.size
+
   if node == @query.size {
-    State { node, extras: 0, next: :anything }
+    -1
   } else {
-    State { node, extras, next }
+    (node * (max_limit + 1) + extras) * Next.all.size + Int(next)
   }
 }
 
