@@ -83,7 +83,7 @@ spec fn Node.is_at(self, at: Int, query: [Text]) -> Bool {
 }
 
 pub spec fn Graph.follows(self, thesaurus: Thesaurus) -> Bool {
-  every node in @nodes {
+  identical(@listed, thesaurus.listed) and every node in @nodes {
     every edge in node.edges { edge.follows(thesaurus, @query) }
   }
 }

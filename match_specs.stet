@@ -81,6 +81,29 @@ pub spec fn Match.is_as_typed(self) -> Bool {
   @extras.is_empty() and every part in @parts { part.rules.is_empty() }
 }
 
+// Whether one of the match's parts has the document's word at this position.
+pub spec fn Match.holds(self, at: Int) -> Bool {
+  any part in @parts { part.start <= at < part.end }
+}
+
+// Whether the match's parts hold some of a listed phrase's words, but not all, at any place where
+// that phrase stands in the document.
+pub spec fn Match.takes_a_piece(self, listed: PhraseList, document: [Text]) -> Bool {
+  opaque
+  any start: Int, end: Int, held: Int, left: Int {
+    listed.stands_at(document, start, end)
+      and start <= held < end
+      and start <= left < end
+      and @holds(held)
+      and not @holds(left)
+  }
+}
+
+// Whether the list lets the match stand. The query's own wording always may.
+pub spec fn Match.respects(self, listed: PhraseList, document: [Text]) -> Bool {
+  @is_as_typed() or not @takes_a_piece(listed, document)
+}
+
 // Whether the match scores better than the other, or as well with no more extra words, and isn't a
 // substitute for the query's own wording, which wins even at the same score.
 pub spec fn Match.is_as_good_as(self, other: Match) -> Bool {
@@ -144,10 +167,12 @@ spec fn has_edge_for(edges: [Edge], part: Part) -> Bool {
 }
 
 // Whether the match is a path through the graph that spells its stretch of the document, apart from
-// extra words that the allowance permits, and has the score of that path and those words.
+// extra words that the allowance permits, respects the list, and has the score of that path and
+// those words.
 pub spec fn Graph.accepts(self, document: [Text], allowance: Allowance, found: Match) -> Bool {
   found.lines_up(@query, document)
     and found.keeps_to(allowance)
+    and found.respects(@listed, document)
     and found.score == found.score_after(found.parts.size, found.extras.size)
     and every part in found.parts { @has_part(part) }
 }
@@ -156,12 +181,14 @@ pub spec fn Graph.accepts(self, document: [Text], allowance: Allowance, found: M
 pub spec fn Graph.covers(self, document: [Text], allowance: Allowance, found: Match) -> Bool {
   found.lines_up(@query, document)
     and found.keeps_to(allowance)
+    and found.respects(@listed, document)
     and found.score == found.score_after(found.parts.size, found.extras.size)
     and every part in found.parts { @offers(part) }
 }
 
-// Whether the match is a reading of the query by the thesaurus's rules, within the allowance and
-// with that reading's score. This is what a match means, with no mention of a graph.
+// Whether the match is a reading of the query by the thesaurus's rules, within the allowance,
+// respecting the list and with that reading's score. This is what a match means, with no mention of
+// a graph.
 pub spec fn Match.is_reading(
   self,
   thesaurus: Thesaurus,
@@ -171,6 +198,7 @@ pub spec fn Match.is_reading(
 ) -> Bool {
   @lines_up(query, document)
     and @keeps_to(allowance)
+    and @respects(thesaurus.listed, document)
     and @score == @score_after(@parts.size, @extras.size)
     and every part in @parts {
       thesaurus.allows(part.rules, part.original, part.words, part.weight)

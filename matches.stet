@@ -176,7 +176,8 @@ fn Graph.find_from(
   joints: Joints,
   start: Size,
 ) -> List<Match> {
-  proved require start <= document.size
+  proved require start <= document.size and not @query.is_empty()
+  proved require joints.are_for(@listed, document)
 
   claim every found in result {
     @accepts(document, allowance, found) and found.start == start
@@ -249,6 +250,7 @@ fn Graph.find_from(
 // Turns a trail that has reached the last node into a match, by following it back to its start.
 fn Graph.explain(self, document: [Text], allowance: Allowance, trail: Trail) -> Match {
   proved require trail.is_sound(self, document, allowance) and trail.node == @query.size
+  proved require trail.may_end(self, document)
 
   claim @accepts(document, allowance, result)
   claim result.start == trail.start and result.end == trail.end and result.score == trail.score
@@ -277,6 +279,7 @@ fn Graph.explain(self, document: [Text], allowance: Allowance, trail: Trail) -> 
     }
 
     invariant rest.node == if parts.last() is some(part) { part.query_start } else { trail.node }
+    invariant trail.is_as_typed() or rest.is_joined_to(parts, @listed, document)
     decreases rest.end
 
     at = step.before.end
@@ -307,5 +310,9 @@ fn Graph.explain(self, document: [Text], allowance: Allowance, trail: Trail) -> 
   extras.reverse()
   found = Match { start: trail.start, end: trail.end, score: trail.score, parts, extras }
   proof marks_line_up(found, marks, last_parts_first, last_extras_first, 0)
+  prove if not trail.is_as_typed() { not found.takes_a_piece(@listed, document) } by {
+    joined_parts_take_no_piece(found, rest, last_parts_first, @listed, document)
+  }
+
   found
 }

@@ -10,6 +10,10 @@ pub type PhraseIndex {
     phrase.size > 0 and @sizes.get(phrase[0]) is some(sizes) and sizes.has(phrase.size)
   }
   claim every _, sizes in @sizes { has_no_repeats(sizes) }
+  claim every _, ids in @ids { ids.size > 0 }
+  claim every word, sizes in @sizes {
+    if sizes.has(1) { @ids.has([word]) }
+  }
 
 spec fn has_no_repeats(sizes: [Size]) -> Bool {
   every i in 0..sizes.size {
@@ -47,7 +51,10 @@ pub fn PhraseIndex.has_first_word(self, word: Str) -> Bool {
 
 // Returns the size of each filed phrase that `words` starts with.
 pub fn PhraseIndex.prefix_sizes(self, words: [Text]) -> List<Size> {
-  claim every size in result { 1 <= size <= words.size }
+  claim every size in result {
+    1 <= size <= words.size and not @get(words[..size]).is_empty()
+  }
+
   claim has_no_repeats(result)
   claim every size in 0..=words.size { result.has(size) or @get(words[..size]).is_empty() }
 

@@ -15,6 +15,11 @@ pub spec fn PhraseList.has(self, phrase: [Text]) -> Bool {
   @index is some(index) and not index.get(phrase).is_empty()
 }
 
+// Whether `document[start..end]` is a listed phrase.
+pub spec fn PhraseList.stands_at(self, document: [Text], start: Int, end: Int) -> Bool {
+  0 <= start <= end <= document.size and @has(document[start..end])
+}
+
 // `phrase` is the position of the first one with fewer than two words, counting from 0.
 pub data ShortPhrase { phrase: Size, words: Phrase }
 
@@ -61,13 +66,34 @@ type Joints { is_joint: List<Bool> = [] }
 fn Joints.has(self, gap: Int) -> Bool { @is_joint.get(gap) == true }
 
 fn PhraseList.find_joints(self, document: [Text]) -> Joints {
+  claim result.are_for(self, document)
+
   index = @index else return Joints {}
   var is_joint = List<Bool>()
   for start in 0..document.size {
-    for size in index.prefix_sizes(document[start..]) {
+    invariant every gap in start..is_joint.size { is_joint[gap] }
+    invariant @marks_only_joints(document, is_joint)
+    invariant every from in 0..start { @marks_all_from(document, is_joint, from) }
+
+    sizes = index.prefix_sizes(document[start..])
+    for i, size in sizes {
+      invariant every gap in start + 1..is_joint.size { is_joint[gap] }
+      invariant @marks_only_joints(document, is_joint)
+      invariant every from in 0..start { @marks_all_from(document, is_joint, from) }
+      invariant every done in sizes[..i] { start + done <= is_joint.size }
+
+      prove @stands_at(document, start, start + size)
+
       // If an earlier phrase reaches past `start`, its gaps are marked already.
       is_joint.grow_to(start + 1, false)
       is_joint.grow_to(start + size, true)
+    }
+
+    prove every end: Int {
+      if @stands_at(document, start, end) { end <= is_joint.size }
+    } by {
+      prove document[start..][..end - start] == document[start..end]
+      prove sizes.has(end - start)
     }
   }
 

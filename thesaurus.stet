@@ -61,7 +61,9 @@ pub fn Thesaurus.new(
 ) -> Thesaurus fails InvalidRule {
   claim succeeds == every rule in old rules { rule.is_valid() }
   claim if succeeds {
-    identical(result.rules, old rules) and result.chaining == chaining
+    identical(result.rules, old rules)
+      and result.chaining == chaining
+      and identical(result.listed, listed)
   }
 
   claim if fails InvalidRule { rule: first, problem } {

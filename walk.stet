@@ -35,6 +35,10 @@ fn Next.after_part(self, is_at_joint: Bool) -> Next {
   if self is :own_word { :own_word } else if is_at_joint { :part } else { :anything }
 }
 
+fn Next.after_extra(is_at_joint: Bool) -> Next {
+  if is_at_joint { :extra } else { :anything }
+}
+
 // How a trail goes on from `before`: by the edge at this position among those that leave its node,
 // or by staying at that node and passing over a word of this weight.
 type Step { before: Frozen<Trail>, move: Move }
@@ -44,12 +48,22 @@ type Move = edge(Size) | extra(Score)
 spec fn Trail.is_sound(self, graph: Graph, document: [Text], allowance: Allowance) -> Bool {
   if not (@start <= @end <= document.size and @node <= graph.nodes.size) { return false }
   if @extras > allowance.limit { return false }
-  step = @last else return @start == @end and @node == 0 and @score == 1.0 and @is_as_typed()
+  if (@next is :own_word) != graph.listed.has_joint(document, @start) { return false }
+  if @next is :own_word and not @is_as_typed() { return false }
+  is_at_joint = graph.listed.has_joint(document, @end)
+  step = @last
+    else return @start == @end
+      and @node == 0
+      and @score == 1.0
+      and @is_as_typed()
+      and @next is :anything | :own_word
   before = step.before
   node = graph.nodes.get(before.node) else return false
   before.is_sound(graph, document, allowance) and before.start == @start and match step.move {
     :edge(id) => node.edges.get(id) is some(edge)
       and edge.to == @node
+      and before.next.allows_edge(edge)
+      and @next == before.next.after_part(is_at_joint)
       and before.end < @end
       and document[before.end..@end] == edge.words
       and @score == before.score * edge.weight
@@ -57,11 +71,17 @@ spec fn Trail.is_sound(self, graph: Graph, document: [Text], allowance: Allowanc
       and @substitutions == before.substitutions + Int(edge.chain is not none)
     :extra(weight) => 0 < before.node == @node
       and before.end + 1 == @end
+      and before.next.allows_extra()
+      and @next == Next.after_extra(is_at_joint)
       and allowance.permits(document[before.end], weight)
       and @score == before.score * weight
       and @extras == before.extras + 1
       and @substitutions == before.substitutions
   }
+}
+
+spec fn Trail.may_end(self, graph: Graph, document: [Text]) -> Bool {
+  @is_as_typed() or not graph.listed.has_joint(document, @end)
 }
 
 fn Trail.empty(at: Size, joints: Joints) -> Trail {
@@ -76,6 +96,7 @@ fn Trail.after(before: Frozen<Trail>, id: Size, edge: Edge, joints: Joints) -> T
   claim result.end == before.end + edge.words.size and result.node == edge.to
   claim result.score == before.score * edge.weight and result.extras == before.extras
   claim result.substitutions == before.substitutions + Int(edge.chain is not none)
+  claim result.next == before.next.after_part(joints.has(result.end))
 
   end = before.end + edge.words.size
   Trail {
@@ -101,7 +122,7 @@ fn Trail.after_extra(before: Frozen<Trail>, weight: Score, joints: Joints) -> Tr
     score: before.score * weight,
     extras: before.extras + 1,
     substitutions: before.substitutions,
-    next: if joints.has(before.end + 1) { :extra } else { :anything },
+    next: Next.after_extra(joints.has(before.end + 1)),
     last: Step { before, move: :extra(weight) },
   }
 }
@@ -148,9 +169,11 @@ type Walk {
 
   trails: Map<Size, Map<State, Frozen<Trail>>> = Map(),
 }
+  claim @joints.are_for(@graph.listed, @document)
   claim every end, rivals in @trails {
     every state, trail in rivals {
       trail.end == end
+        and trail.node <= @graph.query.size
         and state == @graph.state_at(trail.node, trail.extras, trail.next)
         and @first_start <= trail.start <= @last_start
         and trail.is_sound(@graph, @document, @allowance)
@@ -179,9 +202,16 @@ fn Walk.advance(edit self, at: Size) -> Trail? {
       and @first_start <= trail.start <= @last_start
       and trail.end == at
       and trail.node == @graph.query.size
+      and trail.may_end(@graph, @document)
   }
 
-  claim identical(result, (old self).trail_at(at, @graph.query.size, 0))
+  claim if (old self).trail_at(at, @graph.query.size, 0, :anything) is some(kept)
+      and kept.may_end(@graph, @document) {
+    identical(result, kept)
+  } else {
+    result is none
+  }
+
   claim @has_advanced(old self, at)
 
   var arrived = try @trails.swap_remove(at)

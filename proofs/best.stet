@@ -3,8 +3,8 @@
 
 part of synonyms
 
-// What the proof compares trails and matches by.
-spec data Standing { score: F64, extras: Int, is_as_typed: Bool }
+// What the proof compares trails and matches by. `next` only says which trails are compared.
+spec data Standing { score: F64, extras: Int, is_as_typed: Bool, next: Next = :anything }
 
 spec fn Standing.is_as_good_as(self, other: Standing) -> Bool {
   (@score > other.score or (@score == other.score and @extras <= other.extras))
@@ -12,7 +12,7 @@ spec fn Standing.is_as_good_as(self, other: Standing) -> Bool {
 }
 
 spec fn Trail.standing(self) -> Standing {
-  Standing { score: @score, extras: @extras, is_as_typed: @is_as_typed() }
+  Standing { score: @score, extras: @extras, is_as_typed: @is_as_typed(), next: @next }
 }
 
 spec fn Match.standing(self) -> Standing {
@@ -20,25 +20,40 @@ spec fn Match.standing(self) -> Standing {
 }
 
 // The standing of the match's first k parts and first j extra words.
-spec fn Match.standing_after(self, k: Int, j: Int) -> Standing {
-  Standing { score: @score_after(k, j), extras: j, is_as_typed: @is_as_typed() }
+spec fn Match.standing_after(
+  self,
+  k: Int,
+  j: Int,
+  listed: PhraseList,
+  document: [Text],
+) -> Standing {
+  Standing {
+    score: @score_after(k, j),
+    extras: j,
+    is_as_typed: @is_as_typed(),
+    next: @next_after(k, j, listed, document),
+  }
 }
 
-// The trail that's kept for those that end at this position and node, with this many extra words.
-spec fn Walk.trail_at(self, end: Int, node: Int, extras: Int) -> Trail? {
+// The trail that's kept for those that end at this position and node, in this state.
+spec fn Walk.trail_at(self, end: Int, node: Int, extras: Int, next: Next) -> Trail? {
   if not (0 <= node <= @graph.nodes.size and 0 <= extras <= max_limit) { return none }
   rivals = try @trails.get(end)
-  rivals.get(@graph.state_at(node, extras, :anything))?.value
+  rivals.get(@graph.state_at(node, extras, next))?.value
 }
 
 // Whether the walk has a trail that ends at this position and node, stands at least this well, and
 // can go on in all the same ways.
 spec fn Walk.has_trail(self, end: Int, node: Int, standing: Standing) -> Bool {
-  @trail_at(end, node, standing.extras) is some(trail) and trail.standing().is_as_good_as(standing)
+  @trail_at(end, node, standing.extras, standing.next) is some(trail)
+    and trail.standing().is_as_good_as(standing)
 }
 
+spec fn Walk.has_joint(self, gap: Int) -> Bool { @graph.listed.has_joint(@document, gap) }
+
 spec fn Walk.has_started(self, at: Int) -> Bool {
-  @has_trail(at, 0, Standing { score: 1.0, extras: 0, is_as_typed: true })
+  next: Next = if @has_joint(at) { :own_word } else { :anything }
+  @has_trail(at, 0, Standing { score: 1.0, extras: 0, is_as_typed: true, next })
 }
 
 // Whether the walk is doing at least as well as it was before, at each position after `at`.
@@ -48,14 +63,17 @@ spec fn Walk.keeps_up_with(self, before: Walk, at: Int) -> Bool {
   }
 }
 
-// Whether the walk has taken the edge from this trail, if its words come next.
+// Whether the walk has taken the edge from this trail, if it may and its words come next.
 spec fn Walk.has_taken(self, trail: Trail, edge: Edge) -> Bool {
   end = trail.end + edge.words.size
-  if end <= @document.size and @document[trail.end..end] == edge.words {
+  if trail.next.allows_edge(edge)
+      and end <= @document.size
+      and @document[trail.end..end] == edge.words {
     @has_trail(end, edge.to, Standing {
       score: trail.score * edge.weight,
       extras: trail.extras,
       is_as_typed: trail.is_as_typed() and edge.chain is none,
+      next: trail.next.after_part(@has_joint(end)),
     })
   }
 }
@@ -70,12 +88,14 @@ spec fn Walk.has_extended(self, trail: Trail) -> Bool {
 spec fn Walk.has_passed_over(self, trail: Trail) -> Bool {
   if 0 < trail.node < @graph.nodes.size
       and trail.extras < @allowance.limit
+      and trail.next.allows_extra()
       and trail.end < @document.size
       and @allowance.weigh(@document[trail.end]) is some(weight) {
     @has_trail(trail.end + 1, trail.node, Standing {
       score: trail.score * weight,
       extras: trail.extras + 1,
       is_as_typed: false,
+      next: Next.after_extra(@has_joint(trail.end + 1)),
     })
   }
 }
@@ -99,7 +119,11 @@ spec fn Match.spans(self, k: Int, j: Int, at: Int) -> Bool {
 
 // Whether the walk is doing at least as well as `found`, after its first k parts and j extra words.
 spec fn Walk.is_level_with(self, found: Match, k: Int, j: Int) -> Bool {
-  @has_trail(found.boundary(k, j), found.query_boundary(k), found.standing_after(k, j))
+  @has_trail(
+    found.boundary(k, j),
+    found.query_boundary(k),
+    found.standing_after(k, j, @graph.listed, @document),
+  )
 }
 
 // Whether a walk that's about to advance from `at` is doing at least as well as `found`, at the end
@@ -113,13 +137,19 @@ spec fn Walk.tracks(self, found: Match, at: Int) -> Bool {
 // One advance keeps a walk level with any reading, if it has a trail from where that one starts.
 proof fn stays_on_track(before: Walk, after: Walk, found: Match, at: Int) {
   require after.graph.covers(after.document, after.allowance, found), after.has_advanced(before, at)
-  require before.tracks(found, at), identical(before.graph, after.graph)
+  require before.tracks(found, at),
+    identical(before.graph, after.graph),
+    before.document == after.document
   require at != found.start or before.has_started(at)
 
   claim after.tracks(found, at + 1)
   claim if at == found.end {
     before.has_trail(at, before.graph.query.size, found.standing())
   }
+
+  claim found.is_as_typed() or found.parts.is_empty() or not after.has_joint(found.end)
+
+  ends_outside_phrases(found, after.graph.query, after.graph.listed, after.document)
 
   prove every k: Int, j: Int {
     if found.spans(k, j, at + 1) { after.is_level_with(found, k, j) }
@@ -148,14 +178,19 @@ proof fn is_level_at_a_boundary(walk: Walk, found: Match, k: Int, j: Int, docume
 proof fn takes_the_part(before: Walk, after: Walk, found: Match, k: Int, j: Int) {
   require after.graph.covers(after.document, after.allowance, found)
   require k > 0, found.is_unbroken(k, j), not found.ends_with_extra(k, j)
-  require identical(before.graph, after.graph), before.is_level_with(found, k - 1, j)
+  require identical(before.graph, after.graph),
+    before.document == after.document,
+    before.is_level_with(found, k - 1, j)
   require after.has_advanced(before, found.boundary(k - 1, j))
 
   claim after.is_level_with(found, k, j)
 
   part = found.parts[k - 1]
   prove after.graph.offers(part) and part.quotes(after.graph.query, after.document)
-  trail = before.trail_at(part.start, part.query_start, j) else return
+  next = found.next_after(k - 1, j, after.graph.listed, after.document)
+  may_take_the_part(found, after.graph.query, after.graph.listed, after.document, k, j)
+  trail = before.trail_at(part.start, part.query_start, j, next) else return
+  prove trail.next == next
   prove trail.end == part.start and trail.node == part.query_start and trail.extras == j
   prove after.has_extended(trail)
   prove every edge in after.graph.nodes[part.query_start].edges {
@@ -176,7 +211,9 @@ proof fn takes_the_part(before: Walk, after: Walk, found: Match, k: Int, j: Int)
 proof fn takes_the_extra_word(before: Walk, after: Walk, found: Match, k: Int, j: Int) {
   require after.graph.covers(after.document, after.allowance, found)
   require found.is_unbroken(k, j), found.ends_with_extra(k, j)
-  require identical(before.graph, after.graph), before.is_level_with(found, k, j - 1)
+  require identical(before.graph, after.graph),
+    before.document == after.document,
+    before.is_level_with(found, k, j - 1)
   require after.has_advanced(before, found.boundary(k, j - 1))
 
   claim after.is_level_with(found, k, j)
@@ -185,7 +222,10 @@ proof fn takes_the_extra_word(before: Walk, after: Walk, found: Match, k: Int, j
   node = found.query_boundary(k)
   prove 0 < node < after.graph.nodes.size
   prove extra.quotes(after.document) and after.allowance.permits(extra.word, extra.weight)
-  trail = before.trail_at(extra.position, node, j - 1) else return
+  next = found.next_after(k, j - 1, after.graph.listed, after.document)
+  may_take_the_extra_word(found, after.graph.query, after.graph.listed, after.document, k, j)
+  trail = before.trail_at(extra.position, node, j - 1, next) else return
+  prove trail.next == next
   prove trail.end == extra.position and trail.node == node and trail.extras == j - 1
   prove after.has_passed_over(trail)
   prove after.allowance.weigh(after.document[trail.end]) == extra.weight
@@ -193,6 +233,7 @@ proof fn takes_the_extra_word(before: Walk, after: Walk, found: Match, k: Int, j
     score: trail.score * extra.weight,
     extras: j,
     is_as_typed: false,
+    next: Next.after_extra(after.has_joint(trail.end + 1)),
   })
 
   product_keeps_order(trail.score, found.score_after(k, j - 1), extra.weight)

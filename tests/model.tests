@@ -446,7 +446,7 @@ test "it agrees on a fixed set of loose searches, which mix substitutes and extr
   expect mixed > 500
 }
 
-test "it agrees on a fixed set of searches with a list, which both loses stretches and lowers scores" {
+test "it agrees on a fixed set of searches whose lists lose stretches and lower scores" {
   weights = each(Weights.all)
   var lost = 0, lowered = 0
   for seed in 0..1_500 {
