@@ -1,8 +1,9 @@
 // Laws about expanding a query and then matching with it, which don't mention the graph in between.
 // This file is only here for its proofs.
 import ./synonyms {
-  Allowance, Graph, Match, Rule, Thesaurus, Part, are_distinct, extras_lie_between, has_match_for,
-  leads, original_is_a_reading, reported_once, weight_never_grows, words,
+  Allowance, Graph, Match, PhraseList, Rule, Thesaurus, Part, are_distinct, extras_lie_between,
+  has_match_for, leads, nothing_listed, original_is_a_reading, reported_once, weight_never_grows,
+  words,
 }
 
 // A caller who reads the graph for itself sees only what the rules allow, and sees it once. So the
@@ -283,4 +284,69 @@ pub proof fn raising_the_limit_loses_nothing(
   prove every found: Match {
     if graph.accepts(document, low, found) { graph.covers(document, high, found) }
   }
+}
+
+// The harm to rule out: a search shows me a piece of a listed phrase, in words that I didn't type.
+// By `matches_are_justified`, this covers all that the searches return.
+pub proof fn synonyms_never_find_a_piece(
+  thesaurus: Thesaurus,
+  query: [Text],
+  document: [Text],
+  allowance: Allowance,
+  found: Match,
+  start: Size,
+  end: Size,
+) {
+  require found.is_reading(thesaurus, query, document, allowance)
+  require start <= end <= document.size, thesaurus.listed.has(document[start..end])
+  require not found.extras.is_empty() or any part in found.parts { part.words != part.original }
+
+  claim if any part in found.parts { part.start < end and start < part.end } {
+    every at in start..end {
+      any part in found.parts { part.start <= at < part.end }
+    }
+  }
+
+  prove thesaurus.listed.stands_at(document, start, end)
+  prove not found.takes_a_piece(thesaurus.listed, document)
+  prove every part in found.parts {
+    if part.start < end and start < part.end {
+      every at in start..end { found.holds(at) }
+    }
+  } by {
+    prove start < end and found.holds(max(start, part.start))
+  }
+}
+
+// The harm to rule out: I list some phrases, and lose a match that had no piece of any of them, or
+// see its score fall.
+pub proof fn listing_hides_nothing_else(
+  plain: Thesaurus,
+  listing: Thesaurus,
+  query: [Text],
+  document: [Text],
+  allowance: Allowance,
+) {
+  require identical(plain.rules, listing.rules), plain.chaining == listing.chaining
+
+  claim every before in plain.expand(query).find_all(document, allowance) {
+    before.takes_a_piece(listing.listed, document)
+      or has_match_for(listing.expand(query).find_all(document, allowance), before)
+  }
+
+  prove every before in plain.expand(query).find_all(document, allowance) {
+    before.takes_a_piece(listing.listed, document)
+      or has_match_for(listing.expand(query).find_all(document, allowance), before)
+  } by {
+    matches_are_justified(plain, query, document, allowance)
+    if not before.takes_a_piece(listing.listed, document) {
+      no_reading_is_missed(listing, query, document, allowance, before)
+    }
+  }
+}
+
+// So with an empty list, a reading is just what it would be if there were no lists.
+pub proof fn an_empty_list_leaves_nothing_out(found: Match, document: [Text]) {
+  claim found.respects(nothing_listed, document)
+  claim found.respects(PhraseList.new([]), document)
 }
