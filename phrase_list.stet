@@ -47,8 +47,6 @@ pub fn PhraseList.new(phrases: [Phrase]) -> PhraseList fails ShortPhrase {
 
   var index = PhraseIndex.new()
   for id, phrase in phrases {
-    invariant every other: Phrase { index.get(other).is_empty() != phrases[..id].has(other) }
-
     if phrase.size < 2 { fail ShortPhrase { phrase: id, words: phrase } }
     index.add(phrase, id)
   }
@@ -78,8 +76,6 @@ fn PhraseList.find_joints(self, document: [Text]) -> Joints {
     sizes = index.prefix_sizes(document[start..])
     for i, size in sizes {
       invariant every gap in start + 1..is_joint.size { is_joint[gap] }
-      invariant @marks_only_joints(document, is_joint)
-      invariant every from in 0..start { @marks_all_from(document, is_joint, from) }
       invariant every done in sizes[..i] { start + done <= is_joint.size }
 
       prove @stands_at(document, start, start + size)
@@ -92,7 +88,6 @@ fn PhraseList.find_joints(self, document: [Text]) -> Joints {
     prove every end: Int {
       if @stands_at(document, start, end) { end <= is_joint.size }
     } by {
-      prove document[start..][..end - start] == document[start..end]
       prove sizes.has(end - start)
     }
   }

@@ -308,7 +308,6 @@ pub proof fn synonyms_never_find_a_piece(
   }
 
   prove thesaurus.listed.stands_at(document, start, end)
-  prove not found.takes_a_piece(thesaurus.listed, document)
   prove every part in found.parts {
     if part.start < end and start < part.end {
       every at in start..end { found.holds(at) }

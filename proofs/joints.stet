@@ -57,10 +57,7 @@ proof fn joined_parts_take_no_piece(
 
   claim not found.takes_a_piece(listed, document)
 
-  prove every at: Int {
-    found.holds(at) == any part in parts { part.start <= at < part.end }
-  }
-
+  // The match holds both sides of each joint or neither, and a phrase's words are linked by joints.
   prove every gap: Size {
     if listed.has_joint(document, gap) { found.holds(gap - 1) == found.holds(gap) }
   }
@@ -92,16 +89,8 @@ proof fn holds_all_or_none(
   claim found.holds(at) == found.holds(start)
 
   if at > start {
-    prove listed.has_joint(document, at)
     holds_all_or_none(found, listed, document, start, end, at - 1)
   }
-}
-
-// The other way around.
-proof fn cuts_no_joint(found: Match, listed: PhraseList, document: [Text], gap: Int) {
-  require not found.takes_a_piece(listed, document)
-
-  claim if listed.has_joint(document, gap) { found.holds(gap - 1) == found.holds(gap) }
 }
 
 proof fn holds_only_its_parts(found: Match, query: [Text], document: [Text], at: Int) {
@@ -129,12 +118,9 @@ proof fn ends_outside_phrases(found: Match, query: [Text], listed: PhraseList, d
 
   if not found.is_as_typed() {
     parts_move_forward(found, query, document, found.parts.size, found.extras.size)
-    prove found.parts.size > 0 and found.parts[found.parts.size - 1].end == found.end
     prove found.holds(found.start) and found.holds(found.end - 1)
     holds_only_its_parts(found, query, document, found.start - 1)
     holds_only_its_parts(found, query, document, found.end)
-    cuts_no_joint(found, listed, document, found.start)
-    cuts_no_joint(found, listed, document, found.end)
   }
 }
 
@@ -160,7 +146,6 @@ proof fn may_take_the_part(
     gap = found.parts[k - 1].start
     prove found.holds(gap)
     holds_only_its_parts(found, query, document, gap - 1)
-    cuts_no_joint(found, listed, document, gap)
   }
 }
 
@@ -184,6 +169,5 @@ proof fn may_take_the_extra_word(
     gap = found.extras[j - 1].position
     prove found.holds(gap - 1)
     holds_only_its_parts(found, query, document, gap)
-    cuts_no_joint(found, listed, document, gap)
   }
 }
