@@ -32,13 +32,11 @@
   only an empty document, whatever the allowance.
 - A rule that leads back to the query's own phrase adds no edge.
 - With couch = sofa, couch finds the one word "sofa" in "sofa bed", unless that phrase is listed.
-  Adding couch → sofa bed at 0.2 then leaves that document's best score at 1 if it isn't listed, and
-  gives it 0.2 if it is.
+  Adding couch → sofa bed at 0.2 leaves that document's best score at 1 if the phrase isn't listed,
+  and gives it 0.2 if it is.
 - A phrase doesn't hide its words' rules. Given "new york" = "big apple" and new → big, the query
   "new york" also reads as "big york".
 - An allowance with several faults is refused for its limit, then its weight, and then the first of
   its free words that's a barrier. A limit of 0 doesn't excuse the others.
-- A listed phrase needs at least two words. A list with several shorter ones is refused for the
-  first. Listing a phrase twice changes nothing, and listing makes no synonym or edge.
 - Only the document that a search is given is read for listed phrases. So couch matches the whole of
   "sofa", even if the caller cut that word out of "sofa bed".

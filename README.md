@@ -3,7 +3,7 @@
 A Stet package that expands a tokenized query into a graph of equivalent phrasings, and matches
 documents against it. Synonyms can be whole phrases, one-way and weighted, and they can overlap.
 Each match says which of the document's words stand for which of the query's. A search may also
-pass over a few extra words, at a cost.
+pass over a few extra words, at a cost, and you can list phrases that synonyms mustn't break up.
 
 Add it to a project with `stet add PATH_TO_THIS_FOLDER search/synonyms`.
 
@@ -49,6 +49,8 @@ big york couch: no match
 | `Rule { from, to, weight }` | The same, from lists of phrases that you've tokenized yourself. |
 | `Thesaurus.new(rules)` | Indexes the rules. It fails with the first one that has an empty side, an empty phrase or a bad weight. |
 | `Thesaurus.new(rules, :direct)` | The same, but rules don't chain. |
+| `PhraseList.new([phrase, …])` | Lists [phrases to keep whole](#listed-phrases). It fails with the first one that has fewer than two words. |
+| `Thesaurus.new(rules, listed: list)` | Gives that list to every search of this thesaurus's graphs. The default is `nothing_listed`. |
 | `thesaurus.expand(query)` | Returns the query's graph, which you can use for any number of documents. |
 | `graph.find_best(document)` | Returns the best match anywhere in the document, or none. |
 | `graph.find_all(document)` | Returns the best reading of every stretch that has one, by start and then end. They may overlap. |
@@ -116,6 +118,42 @@ after the last, even in `match_whole`. Each of the query's own words is a part, 
 = "big apple", "new york" can match "new to york" but not "big red apple". A match's `extras` lists
 them in order, each with its `word`, `position` and `weight`.
 
+## Listed phrases
+
+With couch = sofa, couch finds the "sofa" in "sofa bed". List the phrase to say that it names one
+thing.
+
+```stet
+import search/synonyms { PhraseList, Rule, Thesaurus, words }
+
+fn main() {
+  listed = PhraseList.new([words("sofa bed"), words("hot dog")])
+  thesaurus = Thesaurus.new([Rule.two_way(["couch", "sofa"])], listed: listed)
+  for query in ["couch", "couch bed", "sofa"] {
+    found = thesaurus.expand(words(query)).find_best(words("cheap sofa bed"))
+    Console.print("{query}: {if found is none { "no match" } else { "match" }}")
+  }
+}
+```
+```text
+couch: no match
+couch bed: match
+sofa: match
+```
+
+- **A match is left out if its parts hold some of a listed phrase's words, but not all.** Every
+  place where those words stand in a row in the document counts, even where two overlap. A match may
+  hold them all, in one part or several, or pass over them all as extra words.
+- **What you typed, with nothing between, still matches,** even if it's a piece of a phrase. That's
+  the only exception, so "red sofa" doesn't find "crimson sofa bed".
+- **Searches answer from the readings that remain,** with the usual scores, ties and order. So a
+  lighter reading, of the same stretch or another, may become the answer.
+
+Phrases are compared exactly, and listing one twice changes nothing. Listing makes no synonym, and
+adds no edge to a graph or takes one away, so if you query your own index by `edges_from`, the list
+does nothing for you. `PhraseList.new` fails with a `ShortPhrase`, which has the position of the
+`phrase` in the list, and its `words`.
+
 ## Speed
 
 `find_best` and `match_whole` make one pass over the document, and try each edge at most once at
@@ -133,16 +171,22 @@ Where one word in ten begins a reading, searching a million words takes about 60
 5, and 0.7 s with a limit of 100. Repetitive text costs the most. For twenty "a" and a "z" in 10,000
 "a", `find_best` takes 0.2 s with a limit of 10, and 7 s with a limit of 100.
 
+With a list, each search first reads the whole document for listed phrases. At each word, that takes
+one lookup for each size of phrase that begins with it, however many phrases there are. With 100,000
+phrases of 2 to 5 words, searching a million words takes about 0.2 s. It takes 1.1 s if every word
+begins phrases of every size from 2 to 20. Graphs share the list, so `expand` is no slower.
+
 ## What's proved
 
-These hold for all rules, queries, documents and allowances. The claims are on the functions
+These hold for all rules, lists, queries, documents and allowances. The claims are on the functions
 themselves and in [proved.stet](proved.stet), and [match_specs.stet](match_specs.stet) defines a
 reading.
 
 - **What you typed matches, and wins.** No score is above 1. `match_whole` scores the query itself
   at 1. If a document contains the query, and it isn't empty, `find_best` returns a match that
   scores 1, and `find_all` has one for each place where it appears. Those matches use no rule and
-  have no extra word, even where a substitute of weight 1 or a free word would tie.
+  have no extra word, even where a substitute of weight 1 or a free word would tie, and they're
+  found even inside a listed phrase.
 - **Nothing is invented.** Each edge, and each part of a match, is either one of the query's own
   words or a whole phrase that the rules it names lead to, each followed forward. So a one-way rule
   never runs backward, and halves of synonyms never mix. Under `:direct`, it names at most one rule.
@@ -156,14 +200,18 @@ reading.
   correctly.
 - **Extra words keep to your allowance.** They never exceed its limit or include a barrier, and each
   lies between two parts, so none splits a substitute.
+- **Synonyms never lead to a piece of a listed phrase.** If a match has a substitute or an extra
+  word, then wherever a listed phrase stands in the document, its parts hold all of that phrase's
+  words or none.
 - **The graph has every substitute that the rules allow, once,** at the weight of its heaviest
   chain. So its edges number the sum of the alternatives, and not their product.
 - **No reading is missed.** Take any reading that the rules allow, by any chains, with any extra
-  words that the allowance permits. If it's the whole document, `match_whole` finds a match that
-  scores at least as well. If it's anywhere in the document, and the query isn't empty, so does
-  `find_best`, and `find_all` has such a match for that very stretch. `find_all` lists each stretch
-  once, by start and then end. If the scores are equal, the match that's found has no more extra
-  words than that reading.
+  words that the allowance permits, that takes no piece of a listed phrase. If it's the whole
+  document, `match_whole` finds a match that scores at least as well. If it's anywhere in the
+  document, and the query isn't empty, so does `find_best`, and `find_all` has such a match for that
+  very stretch. `find_all` lists each stretch once, by start and then end. If the scores are equal,
+  the match that's found has no more extra words than that reading. So leaving out a false hit never
+  hides such a reading or lowers its score, and an empty list leaves nothing out.
 - **Raising the limit never loses a stretch or lowers its score** in `find_all` or `match_whole`.
   `find_best` may then choose another stretch, but never one with a lower score.
 - **An empty query finds nothing,** with `find_best` or `find_all`.
@@ -171,8 +219,10 @@ reading.
   below.
 - `Rule.one_way` and `Rule.two_way` keep your weight, and put each of your phrases on the sides
   that they should, and on no other.
-- `Thesaurus.new` accepts a list exactly when all of its rules are valid, and keeps them as given.
-  A refusal names the first bad rule, and a problem that it really has.
+- `Thesaurus.new` accepts a list exactly when all of its rules are valid, and keeps them and the
+  listed phrases as given. A refusal names the first bad rule, and a problem that it really has.
+- `PhraseList.new` accepts its phrases exactly when each has at least two words, and lists just
+  those. A refusal names the first that's too short.
 - `Allowance.new` accepts its arguments exactly when they're valid, and keeps them as given. A
   refusal names a problem that they really have.
 
@@ -193,10 +243,10 @@ The other ties are compared with a slow model that lists every reading
 - After that, `find_best` takes the leftmost, and then the longest.
 - Of two chains with the same weight, an edge or a part names the shorter.
 
-The model also checks the graph and every match, with and without an allowance, and with weights
-that multiply exactly, that round (such as 0.9 and 0.6) and that underflow. Weights and scores have
-to agree to the bit. That a search with no allowance has a limit of 0, and that the weight is 0.8
-unless given, are only tested too.
+The model also checks the graph and every match, with and without an allowance or a list, and with
+weights that multiply exactly, that round (such as 0.9 and 0.6) and that underflow. Weights and
+scores have to agree to the bit. That a search with no allowance has a limit of 0, that the weight
+is 0.8 unless given, and that the list is empty unless given, are only tested too.
 
 `words` is tested on generated texts, and on every character up to Unicode's last space.
 [test/scale.stet](test/scale.stet) checks the answers for large and hostile inputs, and prints their
