@@ -183,13 +183,14 @@ themselves and in [proved.stet](proved.stet), and [match_specs.stet](match_specs
 reading.
 
 - **What you typed matches, and wins.** No score is above 1. `match_whole` scores the query itself
-  at 1. If a document contains the query, and it isn't empty, `find_best` returns a match that
-  scores 1, and `find_all` has one for each place where it appears. Those matches use no rule and
-  have no extra word, even where a substitute of weight 1 or a free word would tie, and they're
-  found even inside a listed phrase.
+  at 1. If a document contains your words in a row, `find_best` returns them at a score of 1, and
+  `find_all` returns each place where they appear. Those matches use no rule and have no extra word,
+  even where a substitute of weight 1 or a free word would tie. They're found even inside a listed
+  phrase.
 - **Nothing is invented.** Each edge, and each part of a match, is either one of the query's own
-  words or a whole phrase that the rules it names lead to, each followed forward. So a one-way rule
-  never runs backward, and halves of synonyms never mix. Under `:direct`, it names at most one rule.
+  words or a whole phrase that the rules lead to. It names those rules, and each is followed
+  forward. So a one-way rule never runs backward, and halves of synonyms never mix. Under `:direct`,
+  a substitute comes from just one rule.
 - **Weights come from the rules.** An edge's or a part's weight is the product of the weights of the
   rules that it names, and an extra word's is the allowance's, or 1 if it's free. A match's score is
   the product of the weights of its parts and extra words. These are products of floats, from left
@@ -205,20 +206,21 @@ reading.
   words or none.
 - **The graph has every substitute that the rules allow, once,** at the weight of its heaviest
   chain. So its edges number the sum of the alternatives, and not their product.
-- **No reading is missed.** Take any reading that the rules allow, by any chains, with any extra
-  words that the allowance permits, that takes no piece of a listed phrase. If it's the whole
-  document, `match_whole` finds a match that scores at least as well. If it's anywhere in the
-  document, and the query isn't empty, so does `find_best`, and `find_all` has such a match for that
-  very stretch. `find_all` lists each stretch once, by start and then end. If the scores are equal,
-  the match that's found has no more extra words than that reading. So leaving out a false hit never
-  hides such a reading or lowers its score, and an empty list leaves nothing out.
+- **No reading is missed, or given too low a score.** This is for any reading that your rules and
+  allowance permit, and that takes no piece of a listed phrase. `find_all` has a match for that very
+  stretch, `find_best` finds one somewhere, and so does `match_whole` if the reading is the whole
+  document. Each scores higher than the reading, or the same with no more extra words.
+- **Listing phrases hides nothing else.** If a match takes no piece of any of them, its stretch
+  still matches, at a score that's no lower. An empty list leaves nothing out.
+- **`find_all` lists each stretch once,** by start and then end.
 - **Raising the limit never loses a stretch or lowers its score** in `find_all` or `match_whole`.
   `find_best` may then choose another stretch, but never one with a lower score.
-- **An empty query finds nothing,** with `find_best` or `find_all`.
-- **Every call finishes,** even with circular rules, **and none panics** if its arguments are as
-  below.
-- `Rule.one_way` and `Rule.two_way` keep your weight, and put each of your phrases on the sides
-  that they should, and on no other.
+- **An empty query finds nothing** with `find_best` or `find_all`. It's the one exception to what
+  they're said to find above.
+- **Every call finishes,** even with circular rules, **and none panics,** apart from the
+  [checks at run time](#whats-checked-at-run-time).
+- `Rule.one_way` and `Rule.two_way` keep your phrases and your weight. The first keeps `from` and
+  `to` on their own sides, and the second puts every phrase on both.
 - `Thesaurus.new` accepts a list exactly when all of its rules are valid, and keeps them and the
   listed phrases as given. A refusal names the first bad rule, and a problem that it really has.
 - `PhraseList.new` accepts its phrases exactly when each has at least two words, and lists just
@@ -226,8 +228,10 @@ reading.
 - `Allowance.new` accepts its arguments exactly when they're valid, and keeps them as given. A
   refusal names a problem that they really have.
 
-The proofs start from lists of tokens, so how `words` splits a text is only tested. They don't limit
-time or memory, and a program can still run out of memory.
+The proofs start from lists of tokens, so how `words` splits a text is only tested. A listed phrase
+is kept whole only where the document has exactly its tokens. `words` leaves punctuation on, so
+couch still finds the "sofa" in "sofa bed, red". The proofs don't limit time or memory, and a
+program can still run out of memory.
 
 ## What's checked at run time
 
@@ -236,7 +240,7 @@ an `Extra` yourself, its score or weight has to be from 0 to 1.
 
 ## What's only tested
 
-The other ties are compared with a slow model that lists every reading
+These ties are checked against a slow model that lists every reading
 ([tests/model.tests](tests/model.tests)). Unless rounding made the tie:
 
 - Of two matches with the same score and as many extra words, the one with fewer substitutions wins.
@@ -245,8 +249,11 @@ The other ties are compared with a slow model that lists every reading
 
 The model also checks the graph and every match, with and without an allowance or a list, and with
 weights that multiply exactly, that round (such as 0.9 and 0.6) and that underflow. Weights and
-scores have to agree to the bit. That a search with no allowance has a limit of 0, that the weight
-is 0.8 unless given, and that the list is empty unless given, are only tested too.
+scores have to agree to the bit.
+
+The defaults are only tested too. Unless you say otherwise, a rule weighs 1, rules chain, no phrase
+is listed and a search allows no extra words. In an allowance, an extra word weighs 0.8, and no word
+is free or a barrier.
 
 `words` is tested on generated texts, and on every character up to Unicode's last space.
 [test/scale.stet](test/scale.stet) checks the answers for large and hostile inputs, and prints their
