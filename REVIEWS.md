@@ -41,3 +41,47 @@ dog and red → crimson, with "sofa bed" and "hot dog" listed.
 6. **One refusal reads as if it were wrong.** `PhraseList.new([["sofa bed"]])`, with the phrase left
    as one token, is rightly refused, but says `listed phrase 0 needs at least two words, but is
    "sofa bed"`.
+
+## 2027-01-07, at 33725a1: no bug found
+
+A second review of the same code, which looks where the first didn't.
+
+### What I tried
+- **JavaScript and Wasm builds of a caller,** on 40,000 generated cases against a new brute-force
+  model. The tokens were odd ones, such as "", NUL, "a b", "a,b", "\_\_proto\_\_" and both spellings
+  of "é", and the weights round or underflow, down to 5e-324. About 19,000 cases had a match. The
+  two builds gave identical matches, and agreed with the model on stretches, scores and counts of
+  extra words. A chain of 200,000 rules and a match of 200,000 parts overflow neither's stack.
+- **Several cores and tasks.** Four cores searched 10,000 documents with 100,000 listed phrases,
+  sharing one thesaurus and then one graph. They gave one core's answers, 3.5 to 4 times as fast. A
+  graph with a chain of a million rules came back whole from `tasks.isolated` and `cores.map`.
+- **A million words of real prose,** from Python's documentation and comments, with 100,000 listed
+  phrases cut from that same text. The best match took 0.3 to 0.4 s with phrases of 2 to 5 words,
+  0.8 s with 2 to 12, and 1.8 s with 2 to 30. Adding a phrase of 3,000 words that begins with "the"
+  to the first list made it 0.7 s. With no list and a limit of 5, it took 0.05 s.
+- **Lists and rules that could slow a lookup:** 100,000 phrases that share their first 11 words, or
+  reorder the same words, or split the same letters; 200,000 pairs that share one word; and a rule
+  for every pair of 700 words. Each search took under 0.2 s.
+- **The demo,** with an empty query and one that isn't UTF-8, and `stet release --scripts` on a
+  clean clone, which passes.
+
+### For the owner to decide
+These are in addition to the six above. None breaks the spec.
+
+7. **A listed phrase isn't kept whole in the query.** With puppy = dog and "hot dog" listed, a
+   search for "hot dog" finds "my hot puppy" at 1. With couch = sofa, "sofa bed" listed and a limit
+   of 1, "sofa bed" finds "couch and bed" at 0.8. The ticket speaks only of documents, and says that
+   the graph doesn't change. But the README opens with "phrases that synonyms mustn't break up", and
+   nowhere warns of this.
+8. **`find_all` can use gigabytes with a high limit,** since every stretch lists each of its extra
+   words. With a limit of 100, "a a" in 10,000 "a", a 20 KB document, returned a million matches in
+   3.9 s and 4 GB. "the of", with two synonyms for each word, took 1.2 GB in the million words of
+   prose, and 55 MB with a limit of 5. The README says only that repetitive text makes `find_all`
+   slower "by a factor of the query's length", and a caller can't cap the number of matches.
+9. **The README's "." barrier doesn't stop at a sentence's end, if the caller uses `words`,** as that
+   example does. With that barrier and a limit of 5, "red couch" matches "red chair. Blue sofa" at
+   0.64, since "chair." isn't ".". This is point 3's gap, but the README mentions it only for lists.
+10. **Some slips in an owner's setup are accepted, and do nothing.** With the barrier "not for",
+    "chair cover" still matches "chair not for cover". Couch doesn't find sofa by
+    `Rule.two_way(["couch, sofa"])`, or the words "sofa bed" by `Rule { from: [["couch"]], to:
+    [["sofa bed"]] }`. `PhraseList.new` does refuse that last slip.
