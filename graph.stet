@@ -26,10 +26,12 @@ pub fn Edge.rules(self) -> List<Size> {
 // Whether this is the query's own word, and not a substitute.
 pub fn Edge.is_original(self) -> Bool { @chain is none }
 
-// Whether the rules that the edge names let its words stand for the query's, at its weight.
+// Whether the rules that the edge names let its words stand for the query's, at its weight, and
+// it's no substitute for a piece of a listed phrase.
 pub spec fn Edge.follows(self, thesaurus: Thesaurus, query: [Text]) -> Bool {
   @from < @to <= query.size
     and thesaurus.allows(steps_of(@chain), query[@from..@to], @words, @weight)
+    and (@chain is none or not thesaurus.listed.is_cut_by(query, @from, @to))
 }
 
 spec fn Edge.replaces(self, from: Int, to: Int, thesaurus: Thesaurus, query: [Text]) -> Bool {

@@ -104,6 +104,55 @@ pub spec fn Match.respects(self, listed: PhraseList, document: [Text]) -> Bool {
   @is_as_typed() or not @takes_a_piece(listed, document)
 }
 
+// Whether `query[from..to]` has some of a listed phrase's words, but not all, at any place where
+// that phrase stands in the query.
+pub spec fn PhraseList.is_cut_by(self, query: [Text], from: Int, to: Int) -> Bool {
+  opaque
+  any start: Int, end: Int {
+    @stands_at(query, start, end) and start < to and from < end and (start < from or to < end)
+  }
+}
+
+// Whether the gap is between two words of a listed phrase, where that stands in the text.
+pub spec fn PhraseList.has_joint(self, text: [Text], gap: Int) -> Bool {
+  opaque
+  any start: Int, end: Int { @stands_at(text, start, end) and start < gap < end }
+}
+
+// Whether no substitute stands for just a piece of a listed phrase in the query.
+pub spec fn Match.replaces_no_piece(self, listed: PhraseList, query: [Text]) -> Bool {
+  every part in @parts {
+    part.rules.is_empty() or not listed.is_cut_by(query, part.query_start, part.query_end)
+  }
+}
+
+// Whether no extra word lies between two words of a listed phrase in the query.
+pub spec fn Match.opens_no_joint(self, listed: PhraseList, query: [Text]) -> Bool {
+  every k in 1..@parts.size {
+    if listed.has_joint(query, @parts[k].query_start) { @parts[k - 1].end == @parts[k].start }
+  }
+}
+
+// Whether each word of `query[start..end]` is matched as it was typed, in a row from
+// `document[at]`.
+pub spec fn Match.shows(
+  self,
+  query: [Text],
+  document: [Text],
+  start: Int,
+  end: Int,
+  at: Int,
+) -> Bool {
+  0 <= start and end <= query.size and every word in start..end {
+    any part in @parts {
+      part.query_start == word
+        and part.start == at + word - start
+        and part.words == [query[word]]
+        and part.quotes(query, document)
+    }
+  }
+}
+
 // Whether the match scores better than the other, or as well with no more extra words, and isn't a
 // substitute for the query's own wording, which wins even at the same score.
 pub spec fn Match.is_as_good_as(self, other: Match) -> Bool {
@@ -146,10 +195,11 @@ pub spec fn Graph.has_part(self, part: Part) -> Bool {
   }
 }
 
-// Whether the rules let the part's words stand for its stretch of the query.
+// Whether the rules and the list let the part's words stand for its stretch of the query.
 pub spec fn Thesaurus.allows_part(self, part: Part, query: [Text]) -> Bool {
   part.query_start < part.query_end <= query.size
     and @allows(part.rules, query[part.query_start..part.query_end], part.words, part.weight)
+    and (part.rules.is_empty() or not @listed.is_cut_by(query, part.query_start, part.query_end))
 }
 
 // Whether the graph has an edge that's at least as good as the part, for the same words.
@@ -173,6 +223,7 @@ pub spec fn Graph.accepts(self, document: [Text], allowance: Allowance, found: M
   found.lines_up(@query, document)
     and found.keeps_to(allowance)
     and found.respects(@listed, document)
+    and found.opens_no_joint(@listed, @query)
     and found.score == found.score_after(found.parts.size, found.extras.size)
     and every part in found.parts { @has_part(part) }
 }
@@ -182,6 +233,7 @@ pub spec fn Graph.covers(self, document: [Text], allowance: Allowance, found: Ma
   found.lines_up(@query, document)
     and found.keeps_to(allowance)
     and found.respects(@listed, document)
+    and found.opens_no_joint(@listed, @query)
     and found.score == found.score_after(found.parts.size, found.extras.size)
     and every part in found.parts { @offers(part) }
 }
@@ -199,6 +251,8 @@ pub spec fn Match.is_reading(
   @lines_up(query, document)
     and @keeps_to(allowance)
     and @respects(thesaurus.listed, document)
+    and @replaces_no_piece(thesaurus.listed, query)
+    and @opens_no_joint(thesaurus.listed, query)
     and @score == @score_after(@parts.size, @extras.size)
     and every part in @parts {
       thesaurus.allows(part.rules, part.original, part.words, part.weight)

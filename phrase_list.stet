@@ -15,9 +15,9 @@ pub spec fn PhraseList.has(self, phrase: [Text]) -> Bool {
   @index is some(index) and not index.get(phrase).is_empty()
 }
 
-// Whether `document[start..end]` is a listed phrase.
-pub spec fn PhraseList.stands_at(self, document: [Text], start: Int, end: Int) -> Bool {
-  0 <= start <= end <= document.size and @has(document[start..end])
+// Whether `text[start..end]` is a listed phrase. The text is a document or a query.
+pub spec fn PhraseList.stands_at(self, text: [Text], start: Int, end: Int) -> Bool {
+  0 <= start <= end <= text.size and @has(text[start..end])
 }
 
 // `phrase` is the position of the first one with fewer than two words, counting from 0.

@@ -2,12 +2,12 @@
 // This file is only here for its proofs.
 import ./synonyms {
   Allowance, Graph, Match, PhraseList, Rule, Thesaurus, Part, are_distinct, extras_lie_between,
-  has_match_for, leads, nothing_listed, original_is_a_reading, reported_once, weight_never_grows,
-  words,
+  has_match_for, leads, nothing_listed, original_is_a_reading, reported_once, typed_or_replaced,
+  weight_never_grows, words,
 }
 
-// A caller who reads the graph for itself sees only what the rules allow, and sees it once. So the
-// edges number the sum of the alternatives, and not their product.
+// A caller who reads the graph for itself sees only what the rules and the list allow, and sees it
+// once. So the edges number the sum of the alternatives, and not their product.
 pub proof fn edges_are_justified(thesaurus: Thesaurus, query: [Text], node: Size) {
   require node <= query.size
 
@@ -17,6 +17,7 @@ pub proof fn edges_are_justified(thesaurus: Thesaurus, query: [Text], node: Size
       and node < edge.to <= query.size
       and thesaurus.allows(edge.rules(), query[node..edge.to], edge.words, edge.weight)
       and edge.is_original() == edge.rules().is_empty()
+      and (edge.is_original() or not thesaurus.listed.is_cut_by(query, node, edge.to))
   }
 }
 
@@ -317,8 +318,29 @@ pub proof fn synonyms_never_find_a_piece(
   }
 }
 
-// The harm to rule out: I list some phrases, and lose a match that had no piece of any of them, or
-// see its score fall.
+// The harm to rule out: I type a listed phrase, and I'm shown something that's neither those very
+// words in a row nor one substitute for them all. By `matches_are_justified`, this covers all that
+// the searches return.
+pub proof fn a_typed_phrase_stays_whole(
+  thesaurus: Thesaurus,
+  query: [Text],
+  document: [Text],
+  allowance: Allowance,
+  found: Match,
+  start: Size,
+  end: Size,
+) {
+  require found.is_reading(thesaurus, query, document, allowance)
+  require start <= end <= query.size, thesaurus.listed.has(query[start..end])
+
+  claim (any part in found.parts { part.query_start <= start and end <= part.query_end })
+    or any at: Int { found.shows(query, document, start, end, at) }
+
+  typed_or_replaced(found, thesaurus, query, document, allowance, start, end)
+}
+
+// The harm to rule out: I list some phrases, and lose a match that had no piece of any of them and
+// broke up none that I typed, or see its score fall.
 pub proof fn listing_hides_nothing_else(
   plain: Thesaurus,
   listing: Thesaurus,
@@ -330,22 +352,31 @@ pub proof fn listing_hides_nothing_else(
 
   claim every before in plain.expand(query).find_all(document, allowance) {
     before.takes_a_piece(listing.listed, document)
+      or not before.replaces_no_piece(listing.listed, query)
+      or not before.opens_no_joint(listing.listed, query)
       or has_match_for(listing.expand(query).find_all(document, allowance), before)
   }
 
   prove every before in plain.expand(query).find_all(document, allowance) {
     before.takes_a_piece(listing.listed, document)
+      or not before.replaces_no_piece(listing.listed, query)
+      or not before.opens_no_joint(listing.listed, query)
       or has_match_for(listing.expand(query).find_all(document, allowance), before)
   } by {
     matches_are_justified(plain, query, document, allowance)
-    if not before.takes_a_piece(listing.listed, document) {
+    if not before.takes_a_piece(listing.listed, document)
+        and before.replaces_no_piece(listing.listed, query)
+        and before.opens_no_joint(listing.listed, query) {
       no_reading_is_missed(listing, query, document, allowance, before)
     }
   }
 }
 
 // So with an empty list, a reading is just what it would be if there were no lists.
-pub proof fn an_empty_list_leaves_nothing_out(found: Match, document: [Text]) {
-  claim found.respects(nothing_listed, document)
-  claim found.respects(PhraseList.new([]), document)
+pub proof fn an_empty_list_leaves_nothing_out(found: Match, query: [Text], document: [Text]) {
+  claim every listed in [nothing_listed, PhraseList.new([])] {
+    found.respects(listed, document)
+      and found.replaces_no_piece(listed, query)
+      and found.opens_no_joint(listed, query)
+  }
 }

@@ -12,4 +12,4 @@ import ./phrase_index { PhraseIndex }
 
 part rules, phrase_list, chains, agenda, thesaurus, graph, allowance, walk, matches, match_specs
 part proofs/weights, proofs/complete, proofs/best, proofs/explained, proofs/extras, proofs/original
-part proofs/joints
+part proofs/joints, proofs/typed

@@ -3,12 +3,6 @@
 
 part of synonyms
 
-// Whether the gap is between two words of a listed phrase, where that stands in the document.
-spec fn PhraseList.has_joint(self, document: [Text], gap: Int) -> Bool {
-  opaque
-  any start: Int, end: Int { @stands_at(document, start, end) and start < gap < end }
-}
-
 spec fn Joints.are_for(self, listed: PhraseList, document: [Text]) -> Bool {
   every gap: Int { @has(gap) == listed.has_joint(document, gap) }
 }

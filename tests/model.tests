@@ -4,8 +4,8 @@
 import random
 import synonyms { Allowance, Chaining, Match, PhraseList, Rule, Thesaurus, strict }
 
-// One of the query's words, or a whole substitute.
-type Piece { words: List<Text>, weight: F64 }
+// One of the query's words, or a whole substitute, which stands for `query[from..to]`.
+type Piece { words: List<Text>, weight: F64, from: Int, to: Int, is_substitute: Bool }
 type Reading { pieces: List<Piece>, substitutions: Int }
 
 // An allowance, as its caller gave it.
@@ -62,13 +62,28 @@ fn model_readings(rules: [Rule], chaining: Chaining, query: [Text]) -> List<Read
     substitutes = model_substitutes(rules, chaining, query[cut..])
     for head in model_readings(rules, chaining, query[..cut]) {
       if cut == query.size - 1 {
-        own = Piece { words: query[cut..], weight: 1.0 }
+        own = Piece {
+          words: query[cut..],
+          weight: 1.0,
+          from: cut,
+          to: query.size,
+          is_substitute: false,
+        }
+
         readings.push(Reading { ..head, pieces: head.pieces + [own] })
       }
 
       for phrase, chain in substitutes {
+        piece = Piece {
+          words: phrase,
+          weight: chain.weight,
+          from: cut,
+          to: query.size,
+          is_substitute: true,
+        }
+
         readings.push(Reading {
-          pieces: head.pieces + [Piece { words: phrase, weight: chain.weight }],
+          pieces: head.pieces + [piece],
           substitutions: head.substitutions + 1,
         })
       }
@@ -80,8 +95,9 @@ fn model_readings(rules: [Rule], chaining: Chaining, query: [Text]) -> List<Read
 
 type Outline { start: Int, end: Int, score: F64, extras: Int, substitutions: Int }
 
-// A match, and the positions of the words that its parts hold.
-type Layout { outline: Outline, held: List<Int> }
+// A match, the positions of the words that its parts hold, and those of the query's words that an
+// extra word comes just before.
+type Layout { outline: Outline, held: List<Int> = [], after_extras: List<Int> = [] }
 
 // Whether the words that are held include some of a listed phrase's, but not all, anywhere that it
 // stands in the document.
@@ -91,6 +107,23 @@ fn holds_a_piece(held: [Int], document: [Text], listed: [List<Text>]) -> Bool {
       end = start + phrase.size
       count = held.count(at => start <= at < end)
       if document[start..end] == phrase and 0 < count < phrase.size { return true }
+    }
+  }
+
+  false
+}
+
+// Whether a substitute for `query[from..to]` would stand for some of a listed phrase's words, but
+// not all.
+fn replaces_a_piece(from: Int, to: Int, query: [Text], listed: [List<Text>]) -> Bool {
+  holds_a_piece(List.filled_by(to - from, i => from + i), query, listed)
+}
+
+// Whether the word at `at` and the one before it are both in one place where a phrase stands.
+fn is_inside_a_phrase(at: Int, query: [Text], listed: [List<Text>]) -> Bool {
+  for start in 0..at {
+    for end in at + 1..=query.size {
+      if listed.has(query[start..end]) { return true }
     }
   }
 
@@ -114,48 +147,62 @@ fn model_layouts(
   pieces: [Piece],
   document: [Text],
   terms: Terms,
-  so_far: Outline,
-  take held: List<Int>,
+  so_far: Layout,
   edit scores: List<F64>,
 ) -> List<Layout> {
   piece = pieces[0]
-  end = so_far.end + piece.words.size
-  if end > document.size or document[so_far.end..end] != piece.words { return [] }
-  var next = Outline { ..so_far, end, score: so_far.score * piece.weight }
-  scores.push_unique(next.score)
-  for at in so_far.end..end { held.push(at) }
-  if pieces.size == 1 { return [Layout { outline: next, held }] }
+  start = so_far.outline.end
+  end = start + piece.words.size
+  if end > document.size or document[start..end] != piece.words { return [] }
+  var next = copy so_far
+  next.outline.end = end
+  next.outline.score *= piece.weight
+  scores.push_unique(next.outline.score)
+  for at in start..end { next.held.push(at) }
+  if pieces.size == 1 { return [next] }
 
-  var layouts = model_layouts(pieces[1..], document, terms, next, held, edit scores)
+  var layouts = model_layouts(pieces[1..], document, terms, next, edit scores)
+  next.after_extras.push(piece.to)
   for word in document[end..] {
-    if next.extras == terms.limit or terms.barriers.has(word) { break }
-    next.end += 1
-    next.extras += 1
-    next.score *= terms.weight_of(word)
-    scores.push_unique(next.score)
-    layouts.append(model_layouts(pieces[1..], document, terms, next, held, edit scores))
+    if next.outline.extras == terms.limit or terms.barriers.has(word) { break }
+    next.outline.end += 1
+    next.outline.extras += 1
+    next.outline.score *= terms.weight_of(word)
+    scores.push_unique(next.outline.score)
+    layouts.append(model_layouts(pieces[1..], document, terms, next, edit scores))
   }
 
   layouts
 }
 
-// Lists every way to match any of the readings anywhere in the document.
+// Lists every way to match any of the readings anywhere in the document, without breaking up a
+// listed phrase in the query.
 fn model_matches(
   readings: [Reading],
+  query: [Text],
   document: [Text],
   terms: Terms,
+  listed: [List<Text>],
   edit scores: List<F64>,
 ) -> List<Layout> {
   var matches = List<Layout>()
-  for start in 0..document.size {
-    for reading in readings {
+  for reading in readings {
+    if reading.pieces.any(
+      piece => piece.is_substitute and replaces_a_piece(piece.from, piece.to, query, listed)
+    ) {
+      continue
+    }
+
+    for start in 0..document.size {
       substitutions = reading.substitutions
       empty = Outline { start, end: start, score: 1.0, extras: 0, substitutions }
-      matches.append(model_layouts(reading.pieces, document, terms, empty, [], edit scores))
+      matches.append(
+        model_layouts(reading.pieces, document, terms, Layout { outline: empty }, edit scores)
+      )
     }
   }
 
-  matches
+  matches.filter(layout => not layout.after_extras.any(at => is_inside_a_phrase(at, query, listed)))
 }
 
 fn model_best(matches: [Outline]) -> Outline? {
@@ -256,6 +303,13 @@ fn expect_no_piece(found: Match, query: [Text], document: [Text], listed: [List<
   }
 
   expect document[found.start..found.end] == query or not holds_a_piece(held, document, listed)
+  for k, part in found.parts {
+    expect part.rules.is_empty()
+      or not replaces_a_piece(part.query_start, part.query_end, query, listed)
+    if is_inside_a_phrase(part.query_start, query, listed) {
+      expect found.parts[k - 1].end == part.start
+    }
+  }
 }
 
 // With only three words, phrases often overlap and rules often form circles.
@@ -316,14 +370,18 @@ fn spelling(edit rng: random.Rng, reading: Reading, is_loose: Bool) -> List<Text
   spelled
 }
 
-// Most of the phrases are cut from the document, so that they stand in it, and often overlap.
-fn random_list(edit rng: random.Rng, document: [Text]) -> List<List<Text>> {
+// Where a list's phrases come from.
+type Listing = no_list | from_document | from_query
+
+// Most of the phrases are cut from the text, so that they stand in it, and often overlap.
+fn random_list(edit rng: random.Rng, text: [Text]) -> List<List<Text>> {
+  if text.size < 2 { return [] }
   List.filled_by(1 + rng.below(3), _ => {
-    start = rng.below(document.size - 1)
+    start = rng.below(text.size - 1)
     if rng.below(4) == 0 {
       random_words(edit rng, 2) + random_words(edit rng, 1)
     } else {
-      copy document[start..].first_items(2 + rng.below(3))
+      copy text[start..].first_items(2 + rng.below(3))
     }
   })
 }
@@ -334,7 +392,7 @@ fn compare_with_model(
   chaining: Chaining,
   weights: Weights,
   is_loose: Bool,
-  has_list: Bool = false,
+  listing: Listing = :no_list,
 ) -> List<Outline> {
   var rng = random.new(seed)
   rules = List.filled_by(rng.below(6), _ => random_rule(edit rng, weights))
@@ -357,8 +415,13 @@ fn compare_with_model(
   }
 
   var scores_on_the_way = List<F64>()
-  listed = if has_list { random_list(edit rng, document) } else { List<List<Text>>() }
-  layouts = model_matches(readings, document, terms, edit scores_on_the_way)
+  listed: List<List<Text>> = match listing {
+    :no_list => []
+    :from_document => random_list(edit rng, document)
+    :from_query => random_list(edit rng, query)
+  }
+
+  layouts = model_matches(readings, query, document, terms, listed, edit scores_on_the_way)
   matches = model_kept(layouts, document, listed)
   may_tie = may_round_to_a_tie(scores_on_the_way)
 
@@ -418,7 +481,7 @@ test "the package agrees with the model" (seed: u64, chaining: Chaining, weights
     chaining,
     weights,
     is_loose: each(false, true),
-    has_list: each(false, true),
+    listing: each(Listing.all),
   )
 }
 
@@ -448,10 +511,11 @@ test "it agrees on a fixed set of loose searches, which mix substitutes and extr
 
 test "it agrees on a fixed set of searches whose lists lose stretches and lower scores" {
   weights = each(Weights.all)
+  listing: Listing = each(:from_document, :from_query)
   var lost = 0, lowered = 0
   for seed in 0..1_500 {
     is_loose = seed % 4 != 0
-    kept = compare_with_model(u64(seed), :chained, weights, is_loose, has_list: true)
+    kept = compare_with_model(u64(seed), :chained, weights, is_loose, listing)
     for before in compare_with_model(u64(seed), :chained, weights, is_loose) {
       if kept.first_where(found => found.start == before.start and found.end == before.end)
           is some(after) {
@@ -466,16 +530,23 @@ test "it agrees on a fixed set of searches whose lists lose stretches and lower 
 }
 
 // Returns how many of the edges needed more than one rule.
-fn compare_graph_with_model(seed: u64, chaining: Chaining, weights: Weights) -> Int {
+fn compare_graph_with_model(
+  seed: u64,
+  chaining: Chaining,
+  weights: Weights,
+  has_list: Bool = false,
+) -> Int {
   var rng = random.new(seed)
   rules = List.filled_by(rng.below(12), _ => random_rule(edit rng, weights))
   query = random_words(edit rng, 8)
-  thesaurus = Thesaurus.new(rules, chaining)
+  listed = if has_list { random_list(edit rng, query) } else { List<List<Text>>() }
+  thesaurus = Thesaurus.new(rules, chaining, PhraseList.new(listed))
   graph = thesaurus.expand(query)
   var edge_count = 0, chained = 0
   for from, word in query {
     var expected: List<(Int, List<Text>)> = [(from + 1, [word])]
     for to in from + 1..=query.size {
+      if replaces_a_piece(from, to, query, listed) { continue }
       for phrase, _ in model_substitutes(rules, chaining, query[from..to]) {
         expected.push((to, phrase))
       }
@@ -501,7 +572,7 @@ test "a graph has each word and each substitute once, by its best chain" (
   chaining: Chaining,
   weights: Weights,
 ) {
-  _ = compare_graph_with_model(seed, chaining, weights)
+  _ = compare_graph_with_model(seed, chaining, weights, has_list: each(false, true))
 }
 
 test "so do a fixed set of graphs, which have plenty of chains" {
@@ -513,4 +584,14 @@ test "so do a fixed set of graphs, which have plenty of chains" {
   }
 
   expect chained > 2_000
+}
+
+test "so do a fixed set of graphs whose lists rule some chains out, and leave others" {
+  var unlisted = 0, kept = 0
+  for seed in 0..1_000 {
+    unlisted += compare_graph_with_model(u64(seed), :chained, :exact)
+    kept += compare_graph_with_model(u64(seed), :chained, :exact, has_list: true)
+  }
+
+  expect kept > 1_000 and unlisted - kept > 1_000
 }

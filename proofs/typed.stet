@@ -1,0 +1,86 @@
+// The proof that a reading has each listed phrase of the query as it was typed, or replaces it
+// whole.
+
+part of synonyms
+
+pub proof fn typed_or_replaced(
+  found: Match,
+  thesaurus: Thesaurus,
+  query: [Text],
+  document: [Text],
+  allowance: Allowance,
+  start: Int,
+  end: Int,
+) {
+  require found.is_reading(thesaurus, query, document, allowance)
+  require thesaurus.listed.stands_at(query, start, end)
+
+  claim (any part in found.parts { part.query_start <= start and end <= part.query_end })
+    or any at: Int { found.shows(query, document, start, end, at) }
+
+  if not any part in found.parts { part.query_start <= start and end <= part.query_end } {
+    prove every part in found.parts {
+      if part.query_start < end and start < part.query_end {
+        part.query_end == part.query_start + 1
+          and part.words == [query[part.query_start]]
+          and part.end == part.start + 1
+      }
+    } by {
+      prove thesaurus.listed.is_cut_by(query, part.query_start, part.query_end)
+      prove part.rules.is_empty()
+    }
+
+    first = part_with(found, start, found.parts.size)
+    prove every word in start..end {
+      any part in found.parts {
+        part.query_start == word and part.start == found.parts[first].start + word - start
+      }
+    } by {
+      stays_in_a_row(found, thesaurus.listed, query, document, start, end, first, word - start)
+    }
+
+    prove found.shows(query, document, start, end, found.parts[first].start)
+  }
+}
+
+// Which of the first k parts stands for the query's word at this position.
+spec fn part_with(found: Match, word: Int, k: Int) -> Int {
+  claim if 0 <= k <= found.parts.size and 0 <= word < found.query_boundary(k) {
+    0 <= result < k and found.query_boundary(result) <= word < found.query_boundary(result + 1)
+  }
+
+  decreases max(k, 0)
+
+  if k > 0 and word < found.query_boundary(k - 1) { part_with(found, word, k - 1) } else { k - 1 }
+}
+
+proof fn stays_in_a_row(
+  found: Match,
+  listed: PhraseList,
+  query: [Text],
+  document: [Text],
+  start: Int,
+  end: Int,
+  first: Int,
+  n: Int,
+) {
+  require found.lines_up(query, document), found.opens_no_joint(listed, query)
+  require listed.stands_at(query, start, end), 0 <= n < end - start
+  require 0 <= first < found.parts.size, found.parts[first].query_start == start
+  require every part in found.parts {
+    if start <= part.query_start < end {
+      part.query_end == part.query_start + 1 and part.end == part.start + 1
+    }
+  }
+
+  decreases n
+
+  claim first + n < found.parts.size
+    and found.parts[first + n].query_start == start + n
+    and found.parts[first + n].start == found.parts[first].start + n
+
+  if n > 0 {
+    stays_in_a_row(found, listed, query, document, start, end, first, n - 1)
+    prove listed.has_joint(query, start + n)
+  }
+}
