@@ -50,7 +50,7 @@ big york couch: no match
 | `Thesaurus.new(rules)` | Indexes the rules. It fails with the first one that has an empty side, an empty phrase or a bad weight. |
 | `Thesaurus.new(rules, :direct)` | The same, but rules don't chain. |
 | `PhraseList.new([phrase, …])` | Lists [phrases to keep whole](#listed-phrases). It fails with the first one that has fewer than two words. |
-| `Thesaurus.new(rules, listed: list)` | Gives that list to every search of this thesaurus's graphs. The default is `nothing_listed`. |
+| `Thesaurus.new(rules, listed: list)` | Gives that list to this thesaurus's graphs, and to every search of them. The default is `nothing_listed`. |
 | `thesaurus.expand(query)` | Returns the query's graph, which you can use for any number of documents. |
 | `graph.find_best(document)` | Returns the best match anywhere in the document, or none. |
 | `graph.find_all(document)` | Returns the best reading of every stretch that has one, by start and then end. They may overlap. |
@@ -64,8 +64,9 @@ same way for rules, queries and documents. `words` only splits at ASCII whitespa
 ## How it reads a query
 
 - **The graph** has a node at each gap between the query's words, from 0 to `query.size`. Each word
-  has an edge, and so does each whole phrase that can stand for a run of words. A reading is a path
-  from the first node to the last.
+  has an edge, and so does each whole phrase that can stand for a run of words, unless that run has
+  just a piece of a [listed phrase](#listed-phrases). A reading is a path from the first node to the
+  last.
 - **Rules chain.** Given couch → sofa and sofa → settee, couch finds settee, at the product of the
   two weights. A rule applies to a run of the query's own words or to all of a substitute, and never
   to a piece of a substitute. If several chains reach a phrase, the heaviest counts, even over a
@@ -115,8 +116,9 @@ the query or a substitute has them. `Allowance.new` fails with an `InvalidAllowa
 
 Extra words lie only between two parts. They're never inside a substitute, before the first part or
 after the last, even in `match_whole`. Each of the query's own words is a part, so given "new york"
-= "big apple", "new york" can match "new to york" but not "big red apple". A match's `extras` lists
-them in order, each with its `word`, `position` and `weight`.
+= "big apple", "new york" can match "new to york" but not "big red apple". If "new york" is listed,
+it matches neither. A match's `extras` lists them in order, each with its `word`, `position` and
+`weight`.
 
 ## Listed phrases
 
@@ -146,13 +148,18 @@ sofa: match
   hold them all, in one part or several, or pass over them all as extra words.
 - **What you typed, with nothing between, still matches,** even if it's a piece of a phrase. That's
   the only exception, so "red sofa" doesn't find "crimson sofa bed".
+- **A listed phrase that you type is matched as typed, or replaced whole.** Wherever its words stand
+  in a row in the query, a substitute stands for all of them or none, and no extra word lies between
+  them. So "hot dog" doesn't find "hot puppy" by puppy = dog, and "sofa bed" doesn't find "sofa and
+  bed". Two that overlap can only be replaced together.
 - **Searches answer from the readings that remain,** with the usual scores, ties and order. So a
   lighter reading, of the same stretch or another, may become the answer.
 
-Phrases are compared exactly, and listing one twice changes nothing. Listing makes no synonym, and
-adds no edge to a graph or takes one away, so if you query your own index by `edges_from`, the list
-does nothing for you. `PhraseList.new` fails with a `ShortPhrase`, which has the position of the
-`phrase` in the list, and its `words`.
+Phrases are compared exactly, and listing one twice changes nothing. Listing makes no synonym. A graph
+has no edge for a piece of a listed phrase in the query, but the searches do all the rest. So if you
+query your own index by `edges_from`, the list doesn't guard your documents or keep extra words out.
+`PhraseList.new` fails with a `ShortPhrase`, which has the position of the `phrase` in the list, and
+its `words`.
 
 ## Speed
 
@@ -174,7 +181,8 @@ Where one word in ten begins a reading, searching a million words takes about 60
 With a list, each search first reads the whole document for listed phrases. At each word, that takes
 one lookup for each size of phrase that begins with it, however many phrases there are. With 100,000
 phrases of 2 to 5 words, searching a million words takes about 0.2 s. It takes 1.1 s if every word
-begins phrases of every size from 2 to 20. Graphs share the list, so `expand` is no slower.
+begins phrases of every size from 2 to 20. Graphs share the list, and `expand` reads just the query
+in that way.
 
 ## What's proved
 
@@ -204,14 +212,17 @@ reading.
 - **Synonyms never lead to a piece of a listed phrase.** If a match has a substitute or an extra
   word, then wherever a listed phrase stands in the document, its parts hold all of that phrase's
   words or none.
-- **The graph has every substitute that the rules allow, once,** at the weight of its heaviest
+- **A listed phrase that you type stays whole.** A match has its very words in a row, or one
+  substitute for all of them. No edge is a substitute for just a piece of it.
+- **The graph has every other substitute that the rules allow, once,** at the weight of its heaviest
   chain. So its edges number the sum of the alternatives, and not their product.
 - **No reading is missed, or given too low a score.** This is for any reading that your rules and
-  allowance permit, and that takes no piece of a listed phrase. `find_all` has a match for that very
-  stretch, `find_best` finds one somewhere, and so does `match_whole` if the reading is the whole
-  document. Each scores higher than the reading, or the same with no more extra words.
-- **Listing phrases hides nothing else.** If a match takes no piece of any of them, its stretch
-  still matches, at a score that's no lower. An empty list leaves nothing out.
+  allowance permit, and that keeps listed phrases whole in the query and the document. `find_all`
+  has a match for that very stretch, `find_best` finds one somewhere, and so does `match_whole` if
+  the reading is the whole document. Each scores higher than the reading, or the same with no more
+  extra words.
+- **Listing phrases hides nothing else.** If a match keeps them all whole, in the query and the
+  document, its stretch still matches, at a score that's no lower. An empty list leaves nothing out.
 - **`find_all` lists each stretch once,** by start and then end.
 - **Raising the limit never loses a stretch or lowers its score** in `find_all` or `match_whole`.
   `find_best` may then choose another stretch, but never one with a lower score.

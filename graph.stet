@@ -69,8 +69,13 @@ fn Node.new(take edges: List<Edge>) -> Node {
   Node { edges, index }
 }
 
-pub type Graph { pub readonly query: Phrase, nodes: List<Node>, listed: PhraseList }
-  claim @nodes.size == @query.size
+pub type Graph {
+  pub readonly query: Phrase,
+  nodes: List<Node>,
+  listed: PhraseList,
+  joints: Joints,  // The nodes that are inside a listed phrase, where no extra word may lie.
+}
+  claim @nodes.size == @query.size and @joints.are_for(@listed, @query)
   claim every at, node in @nodes { node.is_at(at, @query) }
 
 // Whether the node's edges leave from `at` and stay inside the query, and the first is its word.

@@ -280,6 +280,12 @@ fn Graph.explain(self, document: [Text], allowance: Allowance, trail: Trail) -> 
 
     invariant rest.node == if parts.last() is some(part) { part.query_start } else { trail.node }
     invariant trail.is_as_typed() or rest.is_joined_to(parts, @listed, document)
+    invariant every k, part in parts {
+      if @listed.has_joint(@query, part.query_start) {
+        part.start == if k + 1 < parts.size { parts[k + 1].end } else { rest.end }
+      }
+    }
+
     decreases rest.end
 
     at = step.before.end

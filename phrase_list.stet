@@ -57,28 +57,29 @@ pub fn PhraseList.new(phrases: [Phrase]) -> PhraseList fails ShortPhrase {
 // Lists no phrase. It's what a thesaurus uses if it isn't given a list.
 pub const nothing_listed: PhraseList = PhraseList { index: none }
 
-// The gaps in one document that are between two words of a listed phrase. Gap i is before word i.
-// A match takes a piece of a phrase just if it has a part on only one side of such a joint.
+// The gaps in one document or query that are between two words of a listed phrase. Gap i is before
+// word i. A match takes a piece of a document's phrase just if it has a part on only one side of
+// such a joint.
 type Joints { is_joint: List<Bool> = [] }
 
 fn Joints.has(self, gap: Int) -> Bool { @is_joint.get(gap) == true }
 
-fn PhraseList.find_joints(self, document: [Text]) -> Joints {
-  claim result.are_for(self, document)
+fn PhraseList.find_joints(self, text: [Text]) -> Joints {
+  claim result.are_for(self, text)
 
   index = @index else return Joints {}
   var is_joint = List<Bool>()
-  for start in 0..document.size {
+  for start in 0..text.size {
     invariant every gap in start..is_joint.size { is_joint[gap] }
-    invariant @marks_only_joints(document, is_joint)
-    invariant every from in 0..start { @marks_all_from(document, is_joint, from) }
+    invariant @marks_only_joints(text, is_joint)
+    invariant every from in 0..start { @marks_all_from(text, is_joint, from) }
 
-    sizes = index.prefix_sizes(document[start..])
+    sizes = index.prefix_sizes(text[start..])
     for i, size in sizes {
       invariant every gap in start + 1..is_joint.size { is_joint[gap] }
       invariant every done in sizes[..i] { start + done <= is_joint.size }
 
-      prove @stands_at(document, start, start + size)
+      prove @stands_at(text, start, start + size)
 
       // If an earlier phrase reaches past `start`, its gaps are marked already.
       is_joint.grow_to(start + 1, false)
@@ -86,7 +87,7 @@ fn PhraseList.find_joints(self, document: [Text]) -> Joints {
     }
 
     prove every end: Int {
-      if @stands_at(document, start, end) { end <= is_joint.size }
+      if @stands_at(text, start, end) { end <= is_joint.size }
     } by {
       prove sizes.has(end - start)
     }

@@ -2,8 +2,8 @@
 // This file is only here for its proofs.
 import ./synonyms {
   Allowance, Graph, Match, PhraseList, Rule, Thesaurus, Part, are_distinct, extras_lie_between,
-  has_match_for, leads, nothing_listed, original_is_a_reading, reported_once, typed_or_replaced,
-  weight_never_grows, words,
+  has_match_for, leads, nothing_listed, original_is_a_reading, paths_are_readings, reported_once,
+  typed_or_replaced, weight_never_grows, words,
 }
 
 // A caller who reads the graph for itself sees only what the rules and the list allow, and sees it
@@ -46,6 +46,10 @@ pub proof fn matches_are_justified(
 
   claim if thesaurus.expand(query).find_all(document, allowance) returns matches {
     every found in matches { found.is_reading(thesaurus, query, document, allowance) }
+  }
+
+  if thesaurus.expand(query) returns graph {
+    paths_are_readings(thesaurus, graph, document, allowance)
   }
 }
 

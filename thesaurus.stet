@@ -53,7 +53,7 @@ InvalidRule is Shown {
   fn text(self) -> Text { "synonym rule {@rule} is invalid: {@problem}" }
 }
 
-// Searches keep the `listed` phrases whole. Those make no synonyms, and add no edges to a graph.
+// The `listed` phrases are kept whole, in queries and in documents. They make no synonyms.
 pub fn Thesaurus.new(
   take rules: List<Rule>,
   chaining: Chaining = :chained,
@@ -91,6 +91,7 @@ pub fn Thesaurus.expand(self, query: [Text]) -> Graph {
     if @allows_part(part, query) { result.offers(part) }
   }
 
+  joints = @listed.find_joints(query)
   var nodes = List<Node>()
   for from, word in query {
     invariant every at, node in nodes { @has_all_edges(node.edges, query, at) }
@@ -104,6 +105,9 @@ pub fn Thesaurus.expand(self, query: [Text]) -> Graph {
         (edge.to == from + 1 and edge.words == [word]) or sizes[..i].has(edge.to - from)
       }
 
+      // A substitute that begins or ends at a joint would stand for a piece of a listed phrase.
+      proof cuts_only_at_joints(@listed, query, from, from + size)
+      if joints.has(from) or joints.has(from + size) { continue }
       edges.append(@substitutes(query, from, from + size))
     }
 
@@ -111,7 +115,7 @@ pub fn Thesaurus.expand(self, query: [Text]) -> Graph {
     nodes.push(Node.new(edges))
   }
 
-  Graph { query, nodes, listed: @listed }
+  Graph { query, nodes, listed: @listed, joints }
 }
 
 // Returns one edge for each other phrase that can stand for `query[from..to]`, best first.
@@ -120,6 +124,7 @@ pub fn Thesaurus.expand(self, query: [Text]) -> Graph {
 // phrase or a rule is the best, and each rule is followed only once. That's what ends a circle.
 fn Thesaurus.substitutes(self, query: [Text], from: Size, to: Size) -> List<Edge> {
   require from < to <= query.size
+  proved require not @listed.is_cut_by(query, from, to)
 
   claim every edge in result { edge.replaces(from, to, self, query) }
   claim @has_all_substitutes(result, query, from, to)

@@ -72,6 +72,7 @@ spec fn Trail.is_sound(self, graph: Graph, document: [Text], allowance: Allowanc
     :extra(weight) => 0 < before.node == @node
       and before.end + 1 == @end
       and before.next.allows_extra()
+      and not graph.listed.has_joint(graph.query, @node)
       and @next == Next.after_extra(is_at_joint)
       and allowance.permits(document[before.end], weight)
       and @score == before.score * weight
@@ -243,6 +244,7 @@ fn Walk.pass_over(edit self, trail: Frozen<Trail>) {
   claim @keeps_up_with(old self, -1) and @has_passed_over(trail.value)
 
   if trail.extras >= @allowance.limit or trail.node == 0 or not trail.next.allows_extra() { return }
+  if @graph.joints.has(trail.node) { return }
   word = @document.get(trail.end) else return
   weight = @allowance.weigh(word) else return
   @offer(Trail.after_extra(trail, weight, @joints))

@@ -89,6 +89,7 @@ spec fn Walk.has_passed_over(self, trail: Trail) -> Bool {
   if 0 < trail.node < @graph.nodes.size
       and trail.extras < @allowance.limit
       and trail.next.allows_extra()
+      and not @graph.listed.has_joint(@graph.query, trail.node)
       and trail.end < @document.size
       and @allowance.weigh(@document[trail.end]) is some(weight) {
     @has_trail(trail.end + 1, trail.node, Standing {
@@ -224,6 +225,7 @@ proof fn takes_the_extra_word(before: Walk, after: Walk, found: Match, k: Int, j
   prove extra.quotes(after.document) and after.allowance.permits(extra.word, extra.weight)
   next = found.next_after(k, j - 1, after.graph.listed, after.document)
   may_take_the_extra_word(found, after.graph.query, after.graph.listed, after.document, k, j)
+  extra_word_is_at_no_joint(found, after.graph.query, after.graph.listed, after.document, k, j)
   trail = before.trail_at(extra.position, node, j - 1, next) else return
   prove trail.next == next
   prove trail.end == extra.position and trail.node == node and trail.extras == j - 1

@@ -54,3 +54,18 @@ proof fn marks_line_up(found: Match, marks: [Mark], parts: [Part], extras: [Extr
     }
   }
 }
+
+pub proof fn paths_are_readings(
+  thesaurus: Thesaurus,
+  graph: Graph,
+  document: [Text],
+  allowance: Allowance,
+) {
+  require graph.follows(thesaurus)
+
+  claim every found: Match {
+    if graph.accepts(document, allowance, found) {
+      found.is_reading(thesaurus, graph.query, document, allowance)
+    }
+  }
+}

@@ -1,5 +1,5 @@
 // The proof that a reading has each listed phrase of the query as it was typed, or replaces it
-// whole.
+// whole, and that looking at the query's joints is enough to tell.
 
 part of synonyms
 
@@ -82,5 +82,35 @@ proof fn stays_in_a_row(
   if n > 0 {
     stays_in_a_row(found, listed, query, document, start, end, first, n - 1)
     prove listed.has_joint(query, start + n)
+  }
+}
+
+proof fn cuts_only_at_joints(listed: PhraseList, query: [Text], from: Int, to: Int) {
+  require from < to
+
+  claim listed.is_cut_by(query, from, to)
+    == (listed.has_joint(query, from) or listed.has_joint(query, to))
+}
+
+proof fn extra_word_is_at_no_joint(
+  found: Match,
+  query: [Text],
+  listed: PhraseList,
+  document: [Text],
+  k: Int,
+  j: Int,
+) {
+  require found.lines_up(query, document), found.opens_no_joint(listed, query)
+  require found.is_unbroken(k, j), found.ends_with_extra(k, j)
+  decreases j
+
+  claim not listed.has_joint(query, found.query_boundary(k))
+
+  if found.ends_with_extra(k, j - 1) {
+    extra_word_is_at_no_joint(found, query, listed, document, k, j - 1)
+  } else {
+    // This extra word comes straight after a part, so the next part can't.
+    prove found.holds(found.parts[k].start)
+    holds_only_its_parts(found, query, document, found.parts[k].start)
   }
 }

@@ -112,8 +112,8 @@ test "phrases are compared exactly, and listing one twice changes nothing" {
   expect twice.find_all(words("hot dog dog")).map(outline) == [(2, 3, 1.0)]
 }
 
-test "listing makes no synonym, and doesn't change the graph" {
-  query = "sofa bed frame or hot dog"
+test "listing makes no synonym, and doesn't change the graph of a query with no listed phrase" {
+  query = "bed sofa frame or dog hot"
   node = each(0..=6)
   expect graph_of(query).edges_from(node).map(edge => (edge.to, copy edge.words, edge.weight))
     == graph_of(query, phrases: [])

@@ -75,3 +75,10 @@ test "a substitute can't reach into a listed phrase from either side, but may en
   expect graph.match_whole(words(each("x bed cover", "red sofa x", "x x"))) is none
   expect graph.match_whole(words("x")).map(outline) == (0, 1, 1.0)
 }
+
+test "a graph has no edge for a piece of a listed phrase" {
+  graph = graph_of("sofa bed frame or hot dog")
+  node = each(0..6)
+  substitutes = graph.edges_from(node)[1..].map(edge => (Int(edge.to), edge.words.join(" ")))
+  expect substitutes == if node == 4 { [(6, "frankfurter")] } else { [] }
+}
