@@ -10,6 +10,7 @@ must terminate
 
 import ./phrase_index { PhraseIndex }
 
-part rules, phrase_list, chains, agenda, thesaurus, graph, allowance, walk, matches, match_specs
+part rules, prose, phrase_list, chains, agenda, thesaurus, graph, allowance, walk, matches
+part match_specs
 part proofs/weights, proofs/complete, proofs/best, proofs/explained, proofs/extras, proofs/original
 part proofs/joints, proofs/typed
