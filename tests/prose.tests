@@ -1,3 +1,4 @@
+import random
 import synonyms { Allowance, PhraseList, Rule, Thesaurus, prose_words, strict, words }
 
 fn best(
@@ -44,4 +45,50 @@ test "a rule with a mark has to be split as prose too" {
   expect best("saint", "st. louis", rules: [Rule.one_way("saint", ["st."])]) is none
   split = Rule { from: [prose_words("saint")], to: [prose_words("st.")] }
   expect best("saint", "st. louis", rules: [split]) == (0, 2, 1.0)
+}
+
+const marks: List<Text> = [".", ",", ";", ":", "!", "?", "(", ")", `"`]
+
+// The 25 characters that have Unicode's White_Space property.
+fn is_white_space(code: Int) -> Bool {
+  code is 0x9..=0xd | 0x20 | 0x85 | 0xa0 | 0x1680 | 0x2000..=0x200a | 0x2028 | 0x2029 | 0x202f
+    | 0x205f | 0x3000
+}
+
+test "every character is white space, one of the nine marks or else part of a word" {
+  for code in 0..=0xffff {
+    char = Char.of(u32(code)) else continue
+    text = "{char}a{char}b{char}"
+    expected: List<Text> = if is_white_space(code) {
+      ["a", "b"]
+    } else if marks.has("{char}") {
+      ["{char}", "a{char}b", "{char}"]
+    } else {
+      [text]
+    }
+
+    expect prose_words(text) == expected
+  }
+}
+
+fn few_of(edit rng: random.Rng, choices: [Text]) -> List<Text> {
+  List.filled_by(rng.below(4), _ => copy choices[rng.below(choices.size)])
+}
+
+test "prose gives back the words and marks that it was made from" (seed: u64) {
+  letters: List<Text> = ["a", "Z", "3", "é", "語", "🛋", "'", "-", "”", "\u{200b}"]
+  spaces: List<Text> = [" ", "\n", "\u{b}", "\u{a0}", "\u{2028}", "\u{3000}"]
+  var rng = random.new(seed)
+  var text = few_of(edit rng, spaces).join(""), expected = List<Text>()
+  for i in 0..rng.below(8) {
+    if i > 0 { text.add(spaces[rng.below(spaces.size)]) }
+
+    // Marks may be anywhere among a word's letters but first or last.
+    word = few_of(edit rng, letters).join(few_of(edit rng, marks).join(""))
+    tokens = few_of(edit rng, marks) + [word] + few_of(edit rng, marks)
+    text.add((tokens + few_of(edit rng, spaces)).join(""))
+    expected.append(tokens.filter(token => not token.is_empty()))
+  }
+
+  expect prose_words(text) == expected
 }
