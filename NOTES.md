@@ -24,6 +24,7 @@ None.
 12. A listed phrase that I type is matched as typed, or replaced whole. Wherever its words stand in
     a row in the query, a substitute stands for all of them or none, and no extra word lies between
     them.
+13. Splitting prose loses, adds and reorders nothing but white space, and makes no empty token.
 
 ## Other rules that a user would notice
 - An empty query finds nothing in any document. Its one reading is empty, so `match_whole` accepts

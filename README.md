@@ -8,7 +8,7 @@ pass over a few extra words, at a cost, and you can list phrases that synonyms m
 Add it to a project with `stet add PATH_TO_THIS_FOLDER search/synonyms`.
 
 ```stet
-import search/synonyms { Rule, Thesaurus, words }
+import search/synonyms { Rule, Thesaurus, prose_words }
 
 fn main() {
   thesaurus = Thesaurus.new([
@@ -16,9 +16,9 @@ fn main() {
     Rule.one_way("couch", ["sofa bed"], weight: 0.6),
   ])
 
-  graph = thesaurus.expand(words("new york couch"))
+  graph = thesaurus.expand(prose_words("new york couch"))
   for listing in ["cheap big apple sofa bed", "big york couch"] {
-    found = graph.find_best(words(listing)) else {
+    found = graph.find_best(prose_words(listing)) else {
       Console.print("{listing}: no match")
       continue
     }
@@ -56,10 +56,27 @@ big york couch: no match
 | `graph.find_all(document)` | Returns the best reading of every stretch that has one, by start and then end. They may overlap. |
 | `graph.match_whole(document)` | Returns the best reading of exactly these tokens, or none. |
 | `Allowance.new(limit, weight, free, barriers)` | Says which [extra words](#extra-words) a match may have. Pass it to any of those three searches, after the document. Their default is `strict`, which allows none. |
+| `words(text)`, `prose_words(text)` | [Split a text](#splitting-text) into tokens. Use the second if it has punctuation. |
 | `graph.edges_from(node)`, `graph.edge_count()` | Let you read the graph, as you would to query an index of your own. |
 
 Queries and documents are lists of tokens, which are compared exactly. So fold case and stem in the
-same way for rules, queries and documents. `words` only splits at ASCII whitespace.
+same way for rules, queries and documents.
+
+## Splitting text
+
+`words` only splits at ASCII whitespace, so "sofa bed," has the token "bed,", which isn't "bed".
+
+`prose_words` splits at all Unicode white space, such as a no-break space. Then each of the marks
+`. , ; : ! ? ( ) "` at either end of a word becomes a token of its own, so `(red) sofa...` is `(`,
+`red`, `)`, `sofa` and three of `.`. It has these limits:
+
+- **Split queries, rules and listed phrases the same way as documents.** "st." becomes two tokens.
+  `Rule.one_way` and `Rule.two_way` split by `words`, so their "st." never matches it. Write
+  `Rule { from: [prose_words("saint")], to: [prose_words("st.")] }`.
+- **Marks inside a word stay, and so does case.** "3.5" is one token, and so is "sofa,bed". So do
+  all other marks, such as curly quotes, apostrophes, dashes and "…".
+- **A mark is a token like any other.** It counts in positions, and "red couch" needs an extra word
+  to find "red, couch". The barrier "." stops at an abbreviation too, but not at "!" or "?".
 
 ## How it reads a query
 
@@ -90,19 +107,19 @@ same way for rules, queries and documents. `words` only splits at ASCII whitespa
 An allowance is chosen for each search, so one graph serves both strict and loose searches.
 
 ```stet
-import search/synonyms { Allowance, Rule, Thesaurus, words }
+import search/synonyms { Allowance, Rule, Thesaurus, prose_words }
 
 fn main() {
-  graph = Thesaurus.new([Rule.two_way(["couch", "sofa"])]).expand(words("red couch"))
+  graph = Thesaurus.new([Rule.two_way(["couch", "sofa"])]).expand(prose_words("red couch"))
   loose = Allowance.new(2, free: ["with"], barriers: ["without", "."])
-  found = graph.find_best(words("cheap red leather sofa"), loose) else return
+  found = graph.find_best(prose_words("Cheap, red leather sofa."), loose) else return
   for extra in found.extras {
     Console.print("{extra.word} at {extra.position} weighs {extra.weight}")
   }
 }
 ```
 ```text
-leather at 2 weighs 0.8
+leather at 3 weighs 0.8
 ```
 
 - **`limit`**, from 0 to 100, is the most extra words in one match, over all of its gaps together.
@@ -126,13 +143,13 @@ With couch = sofa, couch finds the "sofa" in "sofa bed". List the phrase to say 
 thing.
 
 ```stet
-import search/synonyms { PhraseList, Rule, Thesaurus, words }
+import search/synonyms { PhraseList, Rule, Thesaurus, prose_words }
 
 fn main() {
-  listed = PhraseList.new([words("sofa bed"), words("hot dog")])
+  listed = PhraseList.new([prose_words("sofa bed"), prose_words("hot dog")])
   thesaurus = Thesaurus.new([Rule.two_way(["couch", "sofa"])], listed: listed)
   for query in ["couch", "couch bed", "sofa"] {
-    found = thesaurus.expand(words(query)).find_best(words("cheap sofa bed"))
+    found = thesaurus.expand(prose_words(query)).find_best(prose_words("cheap sofa bed, red"))
     Console.print("{query}: {if found is none { "no match" } else { "match" }}")
   }
 }
@@ -230,6 +247,7 @@ reading.
   they're said to find above.
 - **Every call finishes,** even with circular rules, **and none panics,** apart from the
   [checks at run time](#whats-checked-at-run-time).
+- **`prose_words` loses, adds and reorders nothing but white space,** and makes no empty token.
 - `Rule.one_way` and `Rule.two_way` keep your phrases and your weight. The first keeps `from` and
   `to` on their own sides, and the second puts every phrase on both.
 - `Thesaurus.new` accepts a list exactly when all of its rules are valid, and keeps them and the
@@ -239,9 +257,8 @@ reading.
 - `Allowance.new` accepts its arguments exactly when they're valid, and keeps them as given. A
   refusal names a problem that they really have.
 
-The proofs start from lists of tokens, so how `words` splits a text is only tested. A listed phrase
-is kept whole only where the document has exactly its tokens. `words` leaves punctuation on, so
-couch still finds the "sofa" in "sofa bed, red". The proofs don't limit time or memory, and a
+Where `words` and `prose_words` cut a text is only tested. A listed phrase is kept whole only where
+the query or the document has exactly its tokens. The proofs don't limit time or memory, and a
 program can still run out of memory.
 
 ## What's checked at run time
@@ -266,6 +283,6 @@ The defaults are only tested too. Unless you say otherwise, a rule weighs 1, rul
 is listed and a search allows no extra words. In an allowance, an extra word weighs 0.8, and no word
 is free or a barrier.
 
-`words` is tested on generated texts, and on every character up to Unicode's last space.
-[test/scale.stet](test/scale.stet) checks the answers for large and hostile inputs, and prints their
+`words` and `prose_words` are tested on generated texts, and on every character up to Unicode's last
+space. [test/scale.stet](test/scale.stet) checks the answers for large and hostile inputs, and prints their
 times.

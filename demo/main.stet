@@ -1,6 +1,6 @@
 // Searches a few listings, and shows the query's graph and why each listing matched. Pass a query
 // as arguments, or none to search for "red couch new york city".
-import synonyms { Graph, Match, Rule, Thesaurus, words }
+import synonyms { Graph, Match, Rule, Thesaurus, prose_words }
 
 const listings: List<Text> = [
   "crimson sofa bed nyc pickup only",
@@ -39,13 +39,13 @@ fn print_match(listing: Str, found: Match) {
 }
 
 fn search(query: Str) {
-  graph = Thesaurus.new(shop_rules()).expand(words(query))
+  graph = Thesaurus.new(shop_rules()).expand(prose_words(query))
   Console.print("Graph of \"{query}\":")
   print_graph(graph)
 
   Console.print("Listings:")
   for listing in listings {
-    if graph.find_best(words(listing)) is some(found) {
+    if graph.find_best(prose_words(listing)) is some(found) {
       print_match(listing, found)
     } else {
       Console.print("  none  {listing}")

@@ -1,6 +1,6 @@
 // Runs large and hostile inputs through the package, checks the answers and prints the times.
 import random
-import synonyms { Allowance, Phrase, PhraseList, Rule, Thesaurus, words }
+import synonyms { Allowance, Phrase, PhraseList, Rule, Thesaurus, prose_words, words }
 
 fn timed(label: Str, holds: fn() -> Bool) {
   start = Clock.monotonic()
@@ -168,6 +168,15 @@ fn overlapping_phrases() {
   })
 }
 
+fn long_prose() {
+  text = `A (red) sofa, "3.5 ft" wide... `.repeat(200_000)
+  timed("split 1,200,000 words of prose", () => prose_words(text).size == 2_800_000)
+  timed("split one word with 1,000,000 marks at each end and inside", () => {
+    dots = ".".repeat(1_000_000)
+    prose_words("{dots}a{dots}a{dots}").size == 2_000_001
+  })
+}
+
 fn main() {
   ordinary_use()
   tangled_rules()
@@ -175,4 +184,5 @@ fn main() {
   many_ways_to_choose()
   long_list()
   overlapping_phrases()
+  long_prose()
 }
