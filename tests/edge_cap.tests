@@ -1,0 +1,55 @@
+import sim
+import synonyms { Cap, Graph, Phrase, PhraseList, Rule, Thesaurus, TooManyEdges, words }
+
+fn shop() -> Thesaurus {
+  rules: List<Rule> = [
+    Rule.two_way(["couch", "sofa"]),
+    Rule.two_way(["puppy", "dog"]),
+    Rule.one_way("hot dog", ["frankfurter"], 0.75),
+    Rule.one_way("sofa bed", ["futon"], 0.75),
+  ]
+
+  Thesaurus.new(rules, listed: PhraseList.new([
+    words("sofa bed"),
+    words("hot dog"),
+    words("bed frame"),
+  ]))
+}
+
+fn edges_of(graph: Graph) -> List<Text> {
+  var lines = List<Text>()
+  for node in 0..graph.query.size {
+    for edge in graph.edges_from(node) { lines.push("{node}-{edge.to} {edge.words.join(" ")}") }
+  }
+
+  lines
+}
+
+fn numbered(count: Size) -> Phrase { List.filled_by(count, n => "w{n}") }
+
+fn bytes_to_refuse(thesaurus: Thesaurus, query: [Text], max_edges: Cap) -> Int {
+  sim.bytes_allocated(() => {
+    expect thesaurus.expand_within(query, max_edges) fails TooManyEdges { .. }
+  })
+}
+
+test "a graph within the cap is whole" {
+  graph = shop().expand_within(words("couch hot dog"), each(5, 6, Int.max_value()))
+  expect edges_of(graph) == ["0-1 couch", "0-1 sofa", "1-2 hot", "1-3 frankfurter", "2-3 dog"]
+}
+
+test "a graph with one edge too many is refused, and the refusal names the cap" {
+  expect shop().expand_within(words("couch hot dog"), 4) fails TooManyEdges { max_edges: 4 }
+  expect "{TooManyEdges { max_edges: 4 }}" == "the query's graph has more edges than the cap of 4"
+}
+
+test "the query's own words count, so a cap of 0 allows only the empty query" {
+  expect shop().expand_within([], 0).edge_count() == 0
+  expect shop().expand_within(words("red"), 0) fails TooManyEdges { max_edges: 0 }
+  expect shop().expand_within(words("red chair"), 2).edge_count() == 2
+}
+
+test "a refusal doesn't pay for the rest of a long chain" {
+  thesaurus = Thesaurus.new(List.filled_by(4_999, n => Rule.two_way(["w{n}", "w{n + 1}"])))
+  expect bytes_to_refuse(thesaurus, numbered(10), 100) < 100_000
+}
