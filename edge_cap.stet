@@ -15,6 +15,14 @@ TooManyEdges is Shown {
 
 // Returns the query's graph, unless it has more than `max_edges` edges. So far it builds it to see.
 pub fn Thesaurus.expand_within(self, query: [Text], max_edges: Cap) -> Graph fails TooManyEdges {
+  claim if @expand(query) returns whole {
+    if whole.edge_count() <= max_edges {
+      succeeds and identical(result, whole)
+    } else {
+      fails TooManyEdges { max_edges: named } and named == max_edges
+    }
+  }
+
   graph = @expand(query)
   if graph.edge_count() > max_edges { fail TooManyEdges { max_edges } }
   graph

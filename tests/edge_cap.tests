@@ -1,5 +1,5 @@
 import sim
-import synonyms { Cap, Graph, Phrase, PhraseList, Rule, Thesaurus, TooManyEdges, words }
+import synonyms { Cap, Chaining, Graph, Phrase, PhraseList, Rule, Thesaurus, TooManyEdges, words }
 
 fn shop() -> Thesaurus {
   rules: List<Rule> = [
@@ -28,8 +28,11 @@ fn edges_of(graph: Graph) -> List<Text> {
 fn numbered(count: Size) -> Phrase { List.filled_by(count, n => "w{n}") }
 
 fn bytes_to_refuse(thesaurus: Thesaurus, query: [Text], max_edges: Cap) -> Int {
+  expect thesaurus.expand_within(query, max_edges) fails TooManyEdges { .. }
+
+  // An `expect` allocates the first time that it runs, so it's left out of what's measured.
   sim.bytes_allocated(() => {
-    expect thesaurus.expand_within(query, max_edges) fails TooManyEdges { .. }
+    _ = thesaurus.expand_within(query, max_edges) catch _ {}
   })
 }
 
@@ -52,4 +55,41 @@ test "the query's own words count, so a cap of 0 allows only the empty query" {
 test "a refusal doesn't pay for the rest of a long chain" {
   thesaurus = Thesaurus.new(List.filled_by(4_999, n => Rule.two_way(["w{n}", "w{n + 1}"])))
   expect bytes_to_refuse(thesaurus, numbered(10), 100) < 100_000
+}
+
+// The ways in which a graph can get large.
+type Shape = chain | one_group | rule_for_each | long_query
+
+fn thesaurus_and_query(shape: Shape, chaining: Chaining, size: Size) -> (Thesaurus, Phrase) {
+  all = numbered(size)
+  match shape {
+    :chain => {
+      rules = List.filled_by(size, n => Rule.two_way(["w{n}", "w{n + 1}"]))
+      (Thesaurus.new(rules), numbered(10))
+    }
+    :one_group => (Thesaurus.new([Rule.two_way(all.map(word => word[..]))], chaining), numbered(1))
+    :rule_for_each =>
+      (Thesaurus.new(all.map(word => Rule.one_way("w0", [word])), chaining), numbered(1))
+    :long_query => (Thesaurus.new([], chaining, PhraseList.new([all[size - 2..]])), all)
+  }
+}
+
+test "a refusal costs the same however much of the graph is left" (cap: u8, chaining: Chaining) {
+  shape = each(Shape.all)
+  costs = [300, 1_200].map(size => {
+    (thesaurus, query) = thesaurus_and_query(shape, chaining, size)
+    bytes_to_refuse(thesaurus, query, cap)
+  })
+
+  expect costs[0] == costs[1]
+}
+
+test "substitutes that the list rules out cost nothing" {
+  costs = [300, 1_200].map(size => {
+    rules = List.filled_by(size, n => Rule.two_way(["w{n}", "w{n + 1}"]))
+    thesaurus = Thesaurus.new(rules, listed: PhraseList.new([numbered(2)]))
+    sim.bytes_allocated(() => { _ = thesaurus.expand_within(numbered(2), 2) })
+  })
+
+  expect costs[0] == costs[1]
 }

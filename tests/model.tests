@@ -2,7 +2,7 @@
 // from the spec, the README and NOTES.md, and calls nothing in the package.
 
 import random
-import synonyms { Allowance, Chaining, Match, PhraseList, Rule, Thesaurus, strict }
+import synonyms { Allowance, Chaining, Match, PhraseList, Rule, Thesaurus, TooManyEdges, strict }
 
 // One of the query's words, or a whole substitute, which stands for `query[from..to]`.
 type Piece { words: List<Text>, weight: F64, from: Int, to: Int, is_substitute: Bool }
@@ -564,6 +564,11 @@ fn compare_graph_with_model(
   }
 
   expect graph.edge_count() == edge_count
+  for cap in [rng.below(edge_count), edge_count - 1] {
+    expect thesaurus.expand_within(query, cap) fails TooManyEdges { .. }
+  }
+
+  expect thesaurus.expand_within(query, edge_count).edge_count() == edge_count
   chained
 }
 
