@@ -25,6 +25,7 @@ None.
     a row in the query, a substitute stands for all of them or none, and no extra word lies between
     them.
 13. Splitting prose loses, adds and reorders nothing but white space, and makes no empty token.
+14. A cap never changes a graph. I get the whole of it or a refusal, which doesn't pay for the rest.
 
 ## Other rules that a user would notice
 - An empty query finds nothing in any document. Its one reading is empty, so `match_whole` accepts

@@ -52,6 +52,7 @@ big york couch: no match
 | `PhraseList.new([phrase, …])` | Lists [phrases to keep whole](#listed-phrases). It fails with the first one that has fewer than two words. |
 | `Thesaurus.new(rules, listed: list)` | Gives that list to this thesaurus's graphs, and to every search of them. The default is `nothing_listed`. |
 | `thesaurus.expand(query)` | Returns the query's graph, which you can use for any number of documents. |
+| `thesaurus.expand_within(query, max_edges)` | The same, but fails with `TooManyEdges` if the graph would be over [your cap](#caps). |
 | `graph.find_best(document)` | Returns the best match anywhere in the document, or none. |
 | `graph.find_all(document)` | Returns the best reading of every stretch that has one, by start and then end. They may overlap. |
 | `graph.match_whole(document)` | Returns the best reading of exactly these tokens, or none. |
@@ -178,6 +179,20 @@ query your own index by `edges_from`, the list doesn't guard your documents or k
 `PhraseList.new` fails with a `ShortPhrase`, which has the position of the `phrase` in the list, and
 its `words`.
 
+## Caps
+
+Nothing is capped unless you ask, so give a cap wherever the text comes from someone else. A cap is
+any number from 0 up.
+
+**A graph** has an edge for each of the query's words, and for every phrase that a chain reaches
+from each run of them. So with no cap it can grow to the query's length times the phrases in your
+rules, or more where several rules' phrases begin at one word. With 50,000 words chained by two-way
+rules, a query of 100 of them has 5 million edges and takes 2.3 GB.
+
+`expand_within(query, max_edges)` returns the very graph that `expand` would, if it has at most that
+many edges, counting the query's own words. Otherwise it fails with `TooManyEdges`, which has the
+`max_edges`. It counts the edges first and stops at the cap, so a refusal builds nothing.
+
 ## Speed
 
 `find_best` and `match_whole` make one pass over the document, and try each edge at most once at
@@ -188,8 +203,8 @@ factor of the query's length.
 In test/scale.stet, indexing 200,000 rules takes about 0.6 s, expanding a short query 4 µs, and
 searching a million ordinary words 20 ms. Those rules share no phrases. With rules that do, `expand`
 takes time and memory for every phrase that a chain reaches, at each word of the query. Given 50,000
-random groups of three out of 100,000 words, that's 76,000 edges, 0.17 s and 30 MB a word, so limit
-the length of a query.
+random groups of three out of 100,000 words, that's 76,000 edges, 0.17 s and 30 MB a word, so use
+`expand_within`.
 
 Where one word in ten begins a reading, searching a million words takes about 60 ms with a limit of
 5, and 0.7 s with a limit of 100. Repetitive text costs the most. For twenty "a" and a "z" in 10,000
@@ -240,6 +255,8 @@ reading.
   extra words.
 - **Listing phrases hides nothing else.** If a match keeps them all whole, in the query and the
   document, its stretch still matches, at a score that's no lower. An empty list leaves nothing out.
+- **A cap never changes a graph.** `expand_within` returns exactly what `expand` does if that's
+  within the cap, and otherwise a refusal that names the cap.
 - **`find_all` lists each stretch once,** by start and then end.
 - **Raising the limit never loses a stretch or lowers its score** in `find_all` or `match_whole`.
   `find_best` may then choose another stretch, but never one with a lower score.
@@ -263,8 +280,8 @@ program can still run out of memory.
 
 ## What's checked at run time
 
-`edges_from` panics unless its node is from 0 to `query.size`. If you build a `Match`, a `Part` or
-an `Extra` yourself, its score or weight has to be from 0 to 1.
+`edges_from` panics unless its node is from 0 to `query.size`, and a cap can't be negative. If you
+build a `Match`, a `Part` or an `Extra` yourself, its score or weight has to be from 0 to 1.
 
 ## What's only tested
 
@@ -278,6 +295,8 @@ These ties are checked against a slow model that lists every reading
 The model also checks the graph and every match, with and without an allowance or a list, and with
 weights that multiply exactly, that round (such as 0.9 and 0.6) and that underflow. Weights and
 scores have to agree to the bit.
+
+That a refusal doesn't pay for the rest of the graph is tested by the memory that it asks for.
 
 The defaults are only tested too. Unless you say otherwise, a rule weighs 1, rules chain, no phrase
 is listed and a search allows no extra words. In an allowance, an extra word weighs 0.8, and no word

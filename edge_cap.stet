@@ -13,7 +13,8 @@ TooManyEdges is Shown {
   }
 }
 
-// Returns the query's graph, unless it has more than `max_edges` edges. So far it builds it to see.
+// Returns the graph that `expand` would, unless it has more than `max_edges` edges, counting the
+// query's own words. A refusal builds none of it.
 pub fn Thesaurus.expand_within(self, query: [Text], max_edges: Cap) -> Graph fails TooManyEdges {
   claim if @expand(query) returns whole {
     if whole.edge_count() <= max_edges {
@@ -23,7 +24,127 @@ pub fn Thesaurus.expand_within(self, query: [Text], max_edges: Cap) -> Graph fai
     }
   }
 
-  graph = @expand(query)
-  if graph.edge_count() > max_edges { fail TooManyEdges { max_edges } }
-  graph
+  if not @fits(query, max_edges) { fail TooManyEdges { max_edges } }
+  @expand(query)
+}
+
+// Whether the query's graph would have at most `max_edges` edges. It stops counting once it's past.
+fn Thesaurus.fits(self, query: [Text], max_edges: Cap) -> Bool {
+  claim every graph: Graph {
+    if graph.is_expansion(self, query) {
+      result == (graph.nodes.sum(node => node.edges.size) <= max_edges)
+    }
+  }
+
+  if query.size > max_edges { return false }
+
+  joints = @listed.find_joints(query)
+  var room: Cap = max_edges - query.size
+  for from in 0..query.size {
+    invariant every graph: Graph {
+      if graph.is_expansion(self, query) { room == max_edges - graph.edges_so_far(from, []) }
+    }
+
+    sizes = @triggers.prefix_sizes(query[from..])
+    for i, size in sizes {
+      invariant every graph: Graph {
+        if graph.is_expansion(self, query) {
+          room == max_edges - graph.edges_so_far(from, sizes[..i])
+        }
+      }
+
+      proof cuts_only_at_joints(@listed, query, from, from + size)
+      prove every graph: Graph {
+        if graph.is_expansion(self, query) {
+          graph.edges_so_far(from, sizes[..i + 1])
+              == graph.edges_so_far(from, sizes[..i]) + graph.substitute_count(from, from + size)
+            and graph.edges_so_far(from, sizes[..i + 1]) <= graph.nodes.sum(node => node.edges.size)
+            and if @listed.is_cut_by(query, from, from + size) {
+              graph.substitute_count(from, from + size) == 0
+            }
+        }
+      } by {
+        counts_one_more_size(self, graph, from, sizes[..i], size)
+        prove sizes[..i + 1] == sizes[..i] + [size]
+      }
+
+      if joints.has(from) or joints.has(from + size) { continue }
+      count = @count_substitutes(query, from, from + size, room) else return false
+      room -= count
+    }
+
+    prove every graph: Graph {
+      if graph.is_expansion(self, query) {
+        graph.edges_so_far(from + 1, []) == graph.edges_so_far(from, sizes)
+      }
+    } by {
+      counts_the_whole_node(self, graph, from, sizes)
+    }
+  }
+
+  true
+}
+
+// Returns how many other phrases can stand for `query[from..to]`, or none if that's more than
+// `room`.
+//
+// `substitutes` can't stop as early, since it has to weigh all of a phrase's rules to find the
+// best.
+fn Thesaurus.count_substitutes(self, query: [Text], from: Size, to: Size, room: Cap) -> Size? {
+  require from < to <= query.size
+  proved require not @listed.is_cut_by(query, from, to)
+
+  claim if result is some(count) { count <= room }
+  claim every graph: Graph {
+    if graph.is_expansion(self, query) {
+      if result is some(count) {
+        graph.substitute_count(from, to) == count
+      } else {
+        graph.substitute_count(from, to) > room
+      }
+    }
+  }
+
+  // The original is first, and the rules for the first `done` phrases have been followed.
+  var reached = Set<Phrase>(), used_rules = Set<Size>(), done = 0
+  reached.add(query[from..to])
+  while done < reached.size and (done == 0 or @chaining is :chained) {
+    invariant 0 <= done <= reached.size <= room + 1
+    invariant @reaches_all(query[from..to], reached)
+    invariant @has_followed(reached.keys()[..done], used_rules)
+    invariant @has_delivered(used_rules, reached, -1)
+    decreases room + 1 - done
+
+    source = copy reached.key_at(done)
+    ids = @triggers.get(source)
+    spec before = reached
+    for i, id in ids {
+      invariant before.keys().is_prefix_of(reached.keys()) and reached.size <= room + 1
+      invariant @reaches_all(query[from..to], reached)
+      invariant @has_followed(before.keys()[..done], used_rules)
+      invariant @has_delivered(used_rules, reached, -1)
+      invariant every earlier in ids[..i] { used_rules.has(earlier) }
+
+      if not used_rules.add(id) { continue }
+      for k, phrase in @rules[id].to {
+        invariant before.keys().is_prefix_of(reached.keys()) and reached.size <= room + 1
+        invariant @reaches_all(query[from..to], reached)
+        invariant @has_delivered(used_rules, reached, id)
+        invariant every earlier in @rules[id].to[..k] { reached.has(earlier) }
+
+        proof reaches_one_more(self, query[from..to], source, done, id, phrase)
+        reached.add(phrase)
+        if reached.size - 1 > room {
+          proof each_phrase_has_an_edge(self, query, from, to, reached)
+          return none
+        }
+      }
+    }
+
+    done += 1
+  }
+
+  proof each_phrase_has_an_edge(self, query, from, to, reached)
+  proof each_edge_has_a_phrase(self, query, from, to, reached, used_rules)
+  reached.size - 1
 }

@@ -1,6 +1,6 @@
 // Runs large and hostile inputs through the package, checks the answers and prints the times.
 import random
-import synonyms { Allowance, Phrase, PhraseList, Rule, Thesaurus, prose_words, words }
+import synonyms { Allowance, Cap, Phrase, PhraseList, Rule, Thesaurus, prose_words, words }
 
 fn timed(label: Str, holds: fn() -> Bool) {
   start = Clock.monotonic()
@@ -73,6 +73,29 @@ fn tangled_rules() {
     group = List.filled_by(200_000, n => words("the w{n}"))
     graph = thesaurus_of([Rule { from: group, to: group }]).expand(words("the w0"))
     graph.find_best(repeated("the", 200_000) + words("w7"))?.start == 199_999
+  })
+}
+
+fn is_refused(thesaurus: Thesaurus, query: [Text], max_edges: Cap) -> Bool {
+  _ = thesaurus.expand_within(query, max_edges) catch refusal {
+    return refusal.max_edges == max_edges
+  }
+
+  false
+}
+
+fn capped_graphs() {
+  chain = thesaurus_of(List.filled_by(49_999, n => Rule.two_way(["w{n}", "w{n + 1}"])))
+  paragraph = List.filled_by(100, n => "w{n}")
+  timed("refuse 5,000,000 edges at a cap of 10,000", () => is_refused(chain, paragraph, 10_000))
+  timed("expand 100,000 edges at a cap of as many", () => {
+    graph = chain.expand_within(paragraph[..2], 100_000) catch _ { return false }
+    graph.edge_count() == 100_000
+  })
+
+  hub = thesaurus_of(List.filled_by(200_000, n => Rule.one_way("any", ["w{n}"])))
+  timed("refuse a word with 200,000 rules at a cap of 100, 1,000 times", () => {
+    List.filled(1_000, 100).all(cap => is_refused(hub, ["any"], cap))
   })
 }
 
@@ -180,6 +203,7 @@ fn long_prose() {
 fn main() {
   ordinary_use()
   tangled_rules()
+  capped_graphs()
   repetitive_text()
   many_ways_to_choose()
   long_list()
