@@ -126,8 +126,14 @@ pub fn Graph.find_best(self, document: [Text], allowance: Allowance = strict) ->
 }
 
 // Returns the best reading of each stretch of the document that has one, in order of start and then
-// of end. Matches may overlap. An empty query finds nothing.
-pub fn Graph.find_all(self, document: [Text], allowance: Allowance = strict) -> List<Match> {
+// of end. Matches may overlap. An empty query finds nothing. With a cap, it returns just the first
+// `max_matches` of them.
+pub fn Graph.find_all(
+  self,
+  document: [Text],
+  allowance: Allowance = strict,
+  max_matches: Cap = no_cap,
+) -> List<Match> {
   claim terminates
   claim every found in result { @accepts(document, allowance, found) }
   claim are_in_order(result)
@@ -164,6 +170,7 @@ pub fn Graph.find_all(self, document: [Text], allowance: Allowance = strict) -> 
     }
   }
 
+  matches.truncate(max_matches)
   matches
 }
 

@@ -1,0 +1,34 @@
+import sim
+import synonyms { Allowance, Cap, Graph, Match, Phrase, Rule, Thesaurus, words }
+
+fn graph_of(rules: [Rule], query: [Text]) -> Graph { Thesaurus.new(rules).expand(query) }
+
+fn up_to(limit: Int) -> Allowance { Allowance.new(limit, weight: 0.5) }
+
+fn outline(found: Match) -> (Int, Int, F64) { (found.start, found.end, found.score) }
+
+fn repeated(word: Str, times: Size) -> Phrase { List.filled_by(times, _ => copy word) }
+
+fn bytes_to_find(graph: Graph, document: [Text], allowance: Allowance, max_matches: Cap) -> Int {
+  expect graph.find_all(document, allowance, max_matches).size == max_matches
+  sim.bytes_allocated(() => { _ = graph.find_all(document, allowance, max_matches) })
+}
+
+test "a cap gives the first matches, and not the best" {
+  graph = graph_of([Rule.two_way(["couch", "sofa"])], words("red couch"))
+  document = words("red red sofa couch")
+  all: List<(Int, Int, F64)> = [(0, 3, 0.5), (0, 4, 0.25), (1, 3, 1.0), (1, 4, 0.5)]
+  expect graph.find_all(document, up_to(2)).map(outline) == all
+
+  cap = each(0..=5)
+  expect graph.find_all(document, up_to(2), cap).map(outline) == all.first_items(cap)
+}
+
+test "a cap needs no allowance" {
+  expect graph_of([], ["a"]).find_all(words("a b a a"), max_matches: 2).map(outline)
+    == [(0, 1, 1.0), (2, 3, 1.0)]
+}
+
+test "one page of matches doesn't pay for the rest" {
+  expect bytes_to_find(graph_of([], words("a a")), repeated("a", 500), up_to(100), 10) < 100_000
+}
