@@ -167,6 +167,12 @@ pub spec fn has_match_for(matches: [Match], other: Match) -> Bool {
   }
 }
 
+// Whether the matches have reached the cap, and all come before `other` by start and then by end.
+pub spec fn is_full_before(matches: [Match], cap: Int, other: Match) -> Bool {
+  matches.size == cap
+    and every found in matches { (found.start, found.end) < (other.start, other.end) }
+}
+
 // Whether the matches are sorted by start and then by end, with no stretch listed twice.
 pub spec fn are_in_order(matches: [Match]) -> Bool {
   every i, later in matches {

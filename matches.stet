@@ -136,11 +136,11 @@ pub fn Graph.find_all(
 ) -> List<Match> {
   claim terminates
   claim every found in result { @accepts(document, allowance, found) }
-  claim are_in_order(result)
+  claim are_in_order(result) and result.size <= max_matches
   claim @query.size > 0 or result.is_empty()
   claim every other: Match {
     if @covers(document, allowance, other) and not @query.is_empty() {
-      has_match_for(result, other)
+      has_match_for(result, other) or is_full_before(result, max_matches, other)
     }
   }
 

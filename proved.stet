@@ -1,9 +1,9 @@
 // Laws about expanding a query and then matching with it, which don't mention the graph in between.
 // This file is only here for its proofs.
 import ./synonyms {
-  Allowance, Graph, Match, PhraseList, Rule, Thesaurus, Part, are_distinct, extras_lie_between,
-  has_match_for, leads, nothing_listed, original_is_a_reading, paths_are_readings, reported_once,
-  typed_or_replaced, weight_never_grows, words,
+  Allowance, Cap, Graph, Match, PhraseList, Rule, Thesaurus, Part, are_distinct, begin_alike,
+  extras_lie_between, has_match_for, leads, nothing_listed, original_is_a_reading,
+  paths_are_readings, reported_once, typed_or_replaced, weight_never_grows, words,
 }
 
 // A caller who reads the graph for itself sees only what the rules and the list allow, and sees it
@@ -289,6 +289,32 @@ pub proof fn raising_the_limit_loses_nothing(
   prove every found: Match {
     if graph.accepts(document, low, found) { graph.covers(document, high, found) }
   }
+}
+
+// The harm to rule out: I ask for one page of matches, and it's short, or isn't how the full list
+// begins.
+pub proof fn a_cap_gives_the_first_matches(
+  graph: Graph,
+  document: [Text],
+  allowance: Allowance,
+  cap: Cap,
+) {
+  spec all = graph.find_all(document, allowance)
+  spec page = graph.find_all(document, allowance, cap)
+
+  claim page.size == min(cap, all.size)
+  claim every i, found in page {
+    found.start == all[i].start
+      and found.end == all[i].end
+      and found.score == all[i].score
+      and found.extras.size == all[i].extras.size
+  }
+
+  prove every found: Match {
+    if graph.accepts(document, allowance, found) { graph.covers(document, allowance, found) }
+  }
+
+  begin_alike(page, all, cap, min(cap, all.size))
 }
 
 // The harm to rule out: a search shows me a piece of a listed phrase, in words that I didn't type.

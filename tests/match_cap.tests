@@ -32,3 +32,17 @@ test "a cap needs no allowance" {
 test "one page of matches doesn't pay for the rest" {
   expect bytes_to_find(graph_of([], words("a a")), repeated("a", 500), up_to(100), 10) < 100_000
 }
+
+test "a page costs the same however many starts are left" (cap: u8) {
+  graph = graph_of([], words("a a"))
+  allowance = up_to(each(0, 3, 100))
+  expect bytes_to_find(graph, repeated("a", 300), allowance, cap)
+    == bytes_to_find(graph, repeated("a", 600), allowance, cap)
+}
+
+test "a page costs the same however many ends its last start has left" {
+  graph = graph_of([Rule.one_way("ha", ["ha ha"])], repeated("ha", 40))
+  cap = each(0..4)
+  expect bytes_to_find(graph, repeated("ha", 50), up_to(0), cap)
+    == bytes_to_find(graph, repeated("ha", 80), up_to(0), cap)
+}

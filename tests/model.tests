@@ -459,6 +459,9 @@ fn compare_with_model(
     expect_no_piece(found, query, document, listed)
   }
 
+  cap = rng.below(all.size + 2)
+  expect graph.find_all(document, allowance, cap) == all.first_items(cap)
+
   best = graph.find_best(document, allowance)
   winner = model_best(matches)
   expect best?.score == winner?.score and best?.extras.size == winner?.extras
