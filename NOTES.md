@@ -25,7 +25,8 @@ None.
     a row in the query, a substitute stands for all of them or none, and no extra word lies between
     them.
 13. Splitting prose loses, adds and reorders nothing but white space, and makes no empty token.
-14. A cap never changes a graph. I get the whole of it or a refusal, which doesn't pay for the rest.
+14. A cap never changes an answer. I get the whole graph or a refusal, and exactly the first
+    matches, without paying for the rest. Rule 1 and rule 7 speak of the list with no cap.
 
 ## Other rules that a user would notice
 - An empty query finds nothing in any document. Its one reading is empty, so `match_whole` accepts

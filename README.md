@@ -55,6 +55,7 @@ big york couch: no match
 | `thesaurus.expand_within(query, max_edges)` | The same, but fails with `TooManyEdges` if the graph would be over [your cap](#caps). |
 | `graph.find_best(document)` | Returns the best match anywhere in the document, or none. |
 | `graph.find_all(document)` | Returns the best reading of every stretch that has one, by start and then end. They may overlap. |
+| `graph.find_all(document, max_matches: n)` | The same, but [stops after](#caps) the first `n`. The default is `no_cap`. |
 | `graph.match_whole(document)` | Returns the best reading of exactly these tokens, or none. |
 | `Allowance.new(limit, weight, free, barriers)` | Says which [extra words](#extra-words) a match may have. Pass it to any of those three searches, after the document. Their default is `strict`, which allows none. |
 | `words(text)`, `prose_words(text)` | [Split a text](#splitting-text) into tokens. Use the second if it has punctuation. |
@@ -193,6 +194,14 @@ rules, a query of 100 of them has 5 million edges and takes 2.3 GB.
 many edges, counting the query's own words. Otherwise it fails with `TooManyEdges`, which has the
 `max_edges`. It counts the edges first and stops at the cap, so a refusal builds nothing.
 
+**`find_all`** can return a match for every start in the document and every length that a reading
+can have, and a limit of 100 adds 100 more lengths. Each match lists all of its parts and extra
+words. So with no cap and that limit, "a a" in 10,000 "a" returns a million matches and takes 4 GB.
+
+`find_all(document, allowance, max_matches)` returns the first that many, by start and then end,
+and doesn't look for the rest. They needn't be the best, and to learn whether there are more, ask for
+one more. A thesaurus with a list still has the whole document read for listed phrases first.
+
 ## Speed
 
 `find_best` and `match_whole` make one pass over the document, and try each edge at most once at
@@ -258,6 +267,9 @@ reading.
 - **A cap never changes a graph.** `expand_within` returns exactly what `expand` does if that's
   within the cap, and otherwise a refusal that names the cap.
 - **`find_all` lists each stretch once,** by start and then end.
+- **A cap on `find_all` gives the first matches,** as many as it allows. They have the stretches,
+  scores and numbers of extra words that the full list begins with. Where this page says that
+  `find_all` misses nothing, it means with no cap.
 - **Raising the limit never loses a stretch or lowers its score** in `find_all` or `match_whole`.
   `find_best` may then choose another stretch, but never one with a lower score.
 - **An empty query finds nothing** with `find_best` or `find_all`. It's the one exception to what
@@ -296,7 +308,8 @@ The model also checks the graph and every match, with and without an allowance o
 weights that multiply exactly, that round (such as 0.9 and 0.6) and that underflow. Weights and
 scores have to agree to the bit.
 
-That a refusal doesn't pay for the rest of the graph is tested by the memory that it asks for.
+Where two readings of a stretch tie, it's only tested that `find_all` shows the same one with a cap
+as without. That neither cap pays for the rest is tested by the memory that a call asks for.
 
 The defaults are only tested too. Unless you say otherwise, a rule weighs 1, rules chain, no phrase
 is listed and a search allows no extra words. In an allowance, an extra word weighs 0.8, and no word

@@ -127,7 +127,7 @@ pub fn Graph.find_best(self, document: [Text], allowance: Allowance = strict) ->
 
 // Returns the best reading of each stretch of the document that has one, in order of start and then
 // of end. Matches may overlap. An empty query finds nothing. With a cap, it returns just the first
-// `max_matches` of them.
+// `max_matches` of them, and looks no further.
 pub fn Graph.find_all(
   self,
   document: [Text],
@@ -161,27 +161,31 @@ pub fn Graph.find_all(
 
     invariant every other: Match {
       if @covers(document, allowance, other) and not @query.is_empty() and other.start < start {
-        has_match_for(matches, other)
+        has_match_for(matches, other) or is_full_before(matches, max_matches, other)
       }
     }
 
+    invariant matches.size <= max_matches
+
+    if matches.size == max_matches { break }
     if @may_start_with(word) {
-      matches.append(@find_from(document, allowance, joints, start))
+      matches.append(@find_from(document, allowance, joints, start, max_matches - matches.size))
     }
   }
 
-  matches.truncate(max_matches)
   matches
 }
 
-// Returns the best reading of each stretch that begins at `start`, shortest first. Each start has
-// its own walk, so that a better match can't hide one that ends where it does.
+// Returns the best reading of each stretch that begins at `start`, shortest first, until it has
+// `room` of them. Each start has its own walk, so that a better match can't hide one that ends
+// where it does.
 fn Graph.find_from(
   self,
   document: [Text],
   allowance: Allowance,
   joints: Joints,
   start: Size,
+  room: Cap,
 ) -> List<Match> {
   proved require start <= document.size and not @query.is_empty()
   proved require joints.are_for(@listed, document)
@@ -190,9 +194,11 @@ fn Graph.find_from(
     @accepts(document, allowance, found) and found.start == start
   }
 
-  claim are_in_order(result)
+  claim are_in_order(result) and result.size <= room
   claim every other: Match {
-    if @covers(document, allowance, other) and other.start == start { has_match_for(result, other) }
+    if @covers(document, allowance, other) and other.start == start {
+      has_match_for(result, other) or is_full_before(result, room, other)
+    }
   }
 
   var matches = List<Match>()
@@ -226,6 +232,7 @@ fn Graph.find_from(
       }
     }
 
+    if matches.size == room { break }
     if walk.trails.is_empty() {
       prove every other: Match {
         if @covers(document, allowance, other) and other.start == start { other.end < at }

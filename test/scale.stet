@@ -127,6 +127,11 @@ fn many_ways_to_choose() {
     graph.find_all(document, up_to(10)).size == 11
   })
 
+  timed("the first 1,000 of 1,000,000 matches", () => {
+    page = thesaurus_of([]).expand(words("a a")).find_all(document[..10_000], up_to(100), 1_000)
+    page.size == 1_000 and page[999].start == 9 and page[999].end == 101
+  })
+
   timed("match_whole for a query of 20,000 a's, with 100 extra", () => {
     long = thesaurus_of([]).expand(repeated("a", 20_000))
     long.match_whole(repeated("a", 20_100), up_to(100))?.extras.size == 100

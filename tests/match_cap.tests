@@ -46,3 +46,8 @@ test "a page costs the same however many ends its last start has left" {
   expect bytes_to_find(graph, repeated("ha", 50), up_to(0), cap)
     == bytes_to_find(graph, repeated("ha", 80), up_to(0), cap)
 }
+
+test "a page may end partway through one start's matches" {
+  page = graph_of([], words("a a")).find_all(repeated("a", 10_000), up_to(100), 1_000)
+  expect page.size == 1_000 and (page[999].start, page[999].end) == (9, 101)
+}
