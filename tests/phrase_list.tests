@@ -1,4 +1,4 @@
-import synonyms { PhraseList, ShortPhrase, words }
+import synonyms { Phrase, PhraseList, ShortPhrase, words }
 
 test "a phrase of fewer than two words is refused, and the first one is named" {
   expect PhraseList.new([words("hot dog"), words("sofa")]) fails ShortPhrase {
@@ -22,4 +22,16 @@ test "a list may be empty, or have a phrase twice" {
 test "a refusal says which phrase is too short" {
   expect "{ShortPhrase { phrase: 1, words: ["sofa"] }}"
     == "listed phrase 1 needs at least two words, but is \"sofa\""
+}
+
+fn refusal_of(phrases: [Phrase]) -> Text {
+  _ = PhraseList.new(phrases) catch refusal { return "{refusal}" }
+  panic("the list was accepted")
+}
+
+test "a refusal says how many tokens the phrase has" {
+  expect refusal_of([words("hot dog"), ["sofa bed"]])
+    == "listed phrase 1 needs at least 2 tokens, but has 1 token: \"sofa bed\""
+  expect refusal_of([words("hot dog"), []])
+    == "listed phrase 1 needs at least 2 tokens, but has 0 tokens"
 }
