@@ -35,3 +35,9 @@ test "a refusal says how many tokens the phrase has" {
   expect refusal_of([words("hot dog"), []])
     == "listed phrase 1 needs at least 2 tokens, but has 0 tokens"
 }
+
+test "whatever a token holds, a refusal counts it as one" (token: Text, position: u8) {
+  phrases = List.filled_by(position, _ => words("hot dog")) + [[token]]
+  expect refusal_of(phrases).starts_with("listed phrase {position} ")
+  expect refusal_of(phrases).contains("has 1 token")
+}
