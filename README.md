@@ -49,7 +49,7 @@ big york couch: no match
 | `Rule { from, to, weight }` | The same, from lists of phrases that you've tokenized yourself. |
 | `Thesaurus.new(rules)` | Indexes the rules. It fails with the first one that has an empty side, an empty phrase or a bad weight. |
 | `Thesaurus.new(rules, :direct)` | The same, but rules don't chain. |
-| `PhraseList.new([phrase, …])` | Lists [phrases to keep whole](#listed-phrases). It fails with the first one that has fewer than two words. |
+| `PhraseList.new([phrase, …])` | Lists [phrases to keep whole](#listed-phrases). It fails with the first one that has fewer than two tokens. |
 | `Thesaurus.new(rules, listed: list)` | Gives that list to this thesaurus's graphs, and to every search of them. The default is `nothing_listed`. |
 | `thesaurus.expand(query)` | Returns the query's graph, which you can use for any number of documents. |
 | `thesaurus.expand_within(query, max_edges)` | The same, but fails with `TooManyEdges` if the graph would be over [your cap](#caps). |
@@ -178,7 +178,7 @@ Phrases are compared exactly, and listing one twice changes nothing. Listing mak
 has no edge for a piece of a listed phrase in the query, but the searches do all the rest. So if you
 query your own index by `edges_from`, the list doesn't guard your documents or keep extra words out.
 `PhraseList.new` fails with a `ShortPhrase`, which has the position of the `phrase` in the list, and
-its `words`.
+its `words`. Its text says how many tokens that has, since a token with a space in it is still one.
 
 ## Caps
 

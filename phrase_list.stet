@@ -25,7 +25,10 @@ pub data ShortPhrase { phrase: Size, words: Phrase }
 
 ShortPhrase is Shown {
   fn text(self) -> Text {
-    "listed phrase {@phrase} needs at least two words, but is \"{@words.join(" ")}\""
+    // A token may hold spaces, so quoting it doesn't show how many there are.
+    count = @words.size.with_noun("token", "tokens")
+    quoted = if @words is [only] { ": \"{only}\"" } else { "" }
+    "listed phrase {@phrase} needs at least 2 tokens, but has {count}{quoted}"
   }
 }
 

@@ -21,7 +21,7 @@ test "a list may be empty, or have a phrase twice" {
 
 test "a refusal says which phrase is too short" {
   expect "{ShortPhrase { phrase: 1, words: ["sofa"] }}"
-    == "listed phrase 1 needs at least two words, but is \"sofa\""
+    == "listed phrase 1 needs at least 2 tokens, but has 1 token: \"sofa\""
 }
 
 fn refusal_of(phrases: [Phrase]) -> Text {
