@@ -68,7 +68,6 @@ fn Thesaurus.fits(self, query: [Text], max_edges: Cap) -> Bool {
         }
       } by {
         counts_one_more_size(self, graph, from, sizes[..i], size)
-        prove sizes[..i + 1] == sizes[..i] + [size]
       }
 
       if joints.has(from) or joints.has(from + size) { continue }

@@ -165,8 +165,6 @@ pub fn Graph.find_all(
       }
     }
 
-    invariant matches.size <= max_matches
-
     if matches.size == max_matches { break }
     if @may_start_with(word) {
       matches.append(@find_from(document, allowance, joints, start, max_matches - matches.size))

@@ -73,6 +73,7 @@ fn PhraseList.find_joints(self, text: [Text]) -> Joints {
   index = @index else return Joints {}
   var is_joint = List<Bool>()
   for start in 0..text.size {
+    // The list ends with the last joint so far, so all that it has from here on are joints.
     invariant every gap in start..is_joint.size { is_joint[gap] }
     invariant @marks_only_joints(text, is_joint)
     invariant every from in 0..start { @marks_all_from(text, is_joint, from) }

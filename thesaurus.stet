@@ -138,6 +138,8 @@ fn Thesaurus.substitutes(self, query: [Text], from: Size, to: Size) -> List<Edge
   spec var weights = SpecMap<Phrase, F64>().with_entry(agenda.original, 1.0)
   while agenda.next() is some(best) {
     invariant agenda.is_for(self) and agenda.original == query[from..to]
+
+    // The edges so far are all ones that the rules allow, at the weights that were recorded.
     invariant every edge in edges { edge.replaces(from, to, self, query) }
     invariant records(weights, seen, edges, agenda.original)
     invariant are_distinct(edges)

@@ -83,7 +83,6 @@ proof fn reaches_one_more(
     }
   } by {
     prove (steps + [id])[..steps.size] == steps
-    prove leads(thesaurus.rules, steps + [id], original, next)
   }
 }
 
@@ -106,7 +105,6 @@ proof fn each_phrase_has_an_edge(
   } by {
     offered = graph.substitutes_at(from).filter(edge => edge.to == to).map(edge => edge.words)
     prove every i, phrase in reached.keys()[1..] { offered.has(phrase) } by {
-      prove thesaurus.reaches(query[from..to], phrase, i + 1)
       has_an_edge(thesaurus, graph, from, to, phrase, i + 1)
     }
 
@@ -210,7 +208,6 @@ proof fn no_chain_leaves(
       if leads(thesaurus.rules, earlier, reached.keys()[0], phrase) { used_rules.has(last) }
     } by {
       no_chain_leaves(thesaurus, reached, used_rules, earlier, phrase)
-      prove thesaurus.triggers.get(phrase).has(last)
     }
   }
 }

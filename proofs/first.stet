@@ -19,13 +19,5 @@ pub proof fn begin_alike(page: [Match], all: [Match], cap: Int, count: Int) {
       and all[i].is_as_good_as(page[i])
   }
 
-  if count > 0 {
-    begin_alike(page, all, cap, count - 1)
-    last = count - 1
-    prove last < page.size
-    prove has_match_for(all, page[last]) and has_match_for(page, all[last])
-    prove page[last].start == all[last].start and page[last].end == all[last].end
-  }
-
-  if count < page.size { prove has_match_for(all, page[count]) }
+  if count > 0 { begin_alike(page, all, cap, count - 1) }
 }

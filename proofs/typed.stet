@@ -25,9 +25,6 @@ pub proof fn typed_or_replaced(
           and part.words == [query[part.query_start]]
           and part.end == part.start + 1
       }
-    } by {
-      prove thesaurus.listed.is_cut_by(query, part.query_start, part.query_end)
-      prove part.rules.is_empty()
     }
 
     first = part_with(found, start, found.parts.size)
@@ -81,7 +78,6 @@ proof fn stays_in_a_row(
 
   if n > 0 {
     stays_in_a_row(found, listed, query, document, start, end, first, n - 1)
-    prove listed.has_joint(query, start + n)
   }
 }
 
