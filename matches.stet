@@ -152,6 +152,8 @@ pub fn Graph.find_all(
     can_start(self, document, allowance, other)
   }
 
+  if max_matches == 0 { return [] }
+
   joints = @listed.find_joints(document)
   var matches = List<Match>()
   for start, word in document {
@@ -165,9 +167,9 @@ pub fn Graph.find_all(
       }
     }
 
-    if matches.size == max_matches { break }
     if @may_start_with(word) {
       matches.append(@find_from(document, allowance, joints, start, max_matches - matches.size))
+      if matches.size == max_matches { break }
     }
   }
 
