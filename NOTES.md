@@ -37,8 +37,8 @@ None.
   and gives it 0.2 if it is.
 - A phrase doesn't hide its words' rules unless it's listed. Given "new york" = "big apple" and new
   → big, the query "new york" also reads as "big york".
-- A substitute for a whole listed phrase may be any phrase that the rules give, even one that differs
-  by a word. So the rule "hot dog" → "hot puppy" still applies.
+- A substitute for a whole listed phrase may be any phrase that the rules give, even one that
+  differs by a word. So the rule "hot dog" → "hot puppy" still applies.
 - An allowance with several faults is refused for its limit, then its weight, and then the first of
   its free words that's a barrier. A limit of 0 doesn't excuse the others.
 - Only the document that a search is given is read for listed phrases. So couch matches the whole of

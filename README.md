@@ -75,8 +75,8 @@ same way for rules, queries and documents.
 - **Split queries, rules and listed phrases the same way as documents.** "st." becomes two tokens.
   `Rule.one_way` and `Rule.two_way` split by `words`, so their "st." never matches it. Write
   `Rule { from: [prose_words("saint")], to: [prose_words("st.")] }`.
-- **Marks inside a word stay, and so does case.** "3.5" is one token, and so is "sofa,bed". So do
-  all other marks, such as curly quotes, apostrophes, dashes and "…".
+- **Marks inside a word stay, and so does case.** "3.5" is one token, and so is "sofa,bed". Other
+  marks stay even at a word's end, such as curly quotes, apostrophes, dashes and "…".
 - **A mark is a token like any other.** It counts in positions, and "red couch" needs an extra word
   to find "red, couch". The barrier "." stops at an abbreviation too, but not at "!" or "?".
 
@@ -174,11 +174,12 @@ sofa: match
 - **Searches answer from the readings that remain,** with the usual scores, ties and order. So a
   lighter reading, of the same stretch or another, may become the answer.
 
-Phrases are compared exactly, and listing one twice changes nothing. Listing makes no synonym. A graph
-has no edge for a piece of a listed phrase in the query, but the searches do all the rest. So if you
-query your own index by `edges_from`, the list doesn't guard your documents or keep extra words out.
-`PhraseList.new` fails with a `ShortPhrase`, which has the position of the `phrase` in the list, and
-its `words`. Its text says how many tokens that has, since a token with a space in it is still one.
+Phrases are compared exactly, and listing one twice changes nothing. Listing makes no synonym. A
+graph has no substitute for a piece of a listed phrase in the query, but the searches do all the
+rest. So if you query your own index by `edges_from`, the list doesn't guard your documents or keep
+extra words out. `PhraseList.new` fails with a `ShortPhrase`, which has the position of the `phrase`
+in the list, and its `words`. Its text says how many tokens that has, since a token with a space in
+it is still one.
 
 ## Caps
 
@@ -198,8 +199,8 @@ many edges, counting the query's own words. Otherwise it fails with `TooManyEdge
 can have, and a limit of 100 adds 100 more lengths. Each match lists all of its parts and extra
 words. So with no cap and that limit, "a a" in 10,000 "a" returns a million matches and takes 4 GB.
 
-`find_all(document, allowance, max_matches)` returns the first that many, by start and then end,
-and doesn't look for the rest. They needn't be the best, and to learn whether there are more, ask for
+`find_all(document, allowance, max_matches)` returns the first that many, by start and then end, and
+doesn't look for the rest. They needn't be the best, and to learn whether there are more, ask for
 one more. A thesaurus with a list still has the whole document read for listed phrases first.
 
 ## Speed
@@ -292,7 +293,7 @@ program can still run out of memory.
 
 ## What's checked at run time
 
-`edges_from` panics unless its node is from 0 to `query.size`, and a cap can't be negative. If you
+`edges_from` panics unless its node is from 0 to `query.size`, and a negative cap panics too. If you
 build a `Match`, a `Part` or an `Extra` yourself, its score or weight has to be from 0 to 1.
 
 ## What's only tested
@@ -316,5 +317,5 @@ is listed and a search allows no extra words. In an allowance, an extra word wei
 is free or a barrier.
 
 `words` and `prose_words` are tested on generated texts, and on every character up to Unicode's last
-space. [test/scale.stet](test/scale.stet) checks the answers for large and hostile inputs, and prints their
-times.
+space. [test/scale.stet](test/scale.stet) checks the answers for large and hostile inputs, and
+prints their times.
