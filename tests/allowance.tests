@@ -33,3 +33,11 @@ test "a refusal says what's wrong" {
   expect "{InvalidAllowance.free_and_barrier("with")}"
     == "\"with\" can't be both a free word and a barrier"
 }
+
+test "several faults are refused for the limit, then the weight, and then the first free barrier" {
+  free: List<Text> = ["with", "a"]
+  barriers: List<Text> = ["a", "with"]
+  expect Allowance.new(101, 1.5, free, barriers) fails :bad_limit(101)
+  expect Allowance.new(0, 1.5, free, barriers) fails :bad_weight(_)
+  expect Allowance.new(0, 0.5, free, barriers) fails :free_and_barrier("with")
+}

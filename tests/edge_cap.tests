@@ -52,6 +52,20 @@ test "the query's own words count, so a cap of 0 allows only the empty query" {
   expect shop().expand_within(words("red chair"), 2).edge_count() == 2
 }
 
+test "the edges that chains add count toward the cap, unless rules don't chain" {
+  rules = [Rule.two_way(["apple", "fruit"], 0.5), Rule.two_way(["apple", "mac"], 0.5)]
+  chained = Thesaurus.new(rules)
+  expect chained.expand_within(words("fruit"), 2) fails TooManyEdges { max_edges: 2 }
+  graph = chained.expand_within(words("fruit"), 3)
+  found = graph.find_best(words("mac")) else panic("the rules lead to it")
+  expect graph.edge_count() == 3 and found.score == 0.25 and found.parts[0].rules == [0, 1]
+
+  direct = Thesaurus.new(rules, :direct)
+  expect direct.expand_within(words("fruit"), 1) fails TooManyEdges { max_edges: 1 }
+  smaller = direct.expand_within(words("fruit"), 2)
+  expect smaller.edge_count() == 2 and smaller.find_best(words("mac")) is none
+}
+
 test "a refusal doesn't pay for the rest of a long chain" {
   thesaurus = Thesaurus.new(List.filled_by(4_999, n => Rule.two_way(["w{n}", "w{n + 1}"])))
   expect bytes_to_refuse(thesaurus, numbered(10), 100) < 100_000

@@ -75,6 +75,16 @@ test "a barrier is never extra, but still matches in the query or a substitute" 
   expect best("new york couch", "big apple old sofa", allowance).map(outline) == (0, 4, 0.5)
 }
 
+test "a free word or a barrier with a space in it matches only such a token" {
+  graph = graph_of("couch cover")
+  barred = Allowance.new(2, 0.5, barriers: ["but no"])
+  free = Allowance.new(2, 0.5, free: ["but no"])
+  expect graph.find_best(["sofa", "but", "no", "cover"], each(barred, free)).map(outline)
+    == (0, 4, 0.25)
+  expect graph.find_best(["sofa", "but no", "cover"], barred) is none
+  expect graph.find_best(["sofa", "but no", "cover"], free).map(outline) == (0, 3, 1.0)
+}
+
 test "all matches has the best reading of each stretch, and the query's words may be extra" {
   expect graph_of("red couch").find_all(words("red red sofa couch"), up_to(2)).map(outline)
     == [(0, 3, 0.5), (0, 4, 0.25), (1, 3, 1.0), (1, 4, 0.5)]

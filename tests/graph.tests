@@ -48,6 +48,10 @@ test "a two-way rule runs from each phrase to the others" {
   expect expand(rules, "big york").is_empty()
 }
 
+test "a two-way rule of one phrase is accepted, and adds no edge" {
+  expect Thesaurus.new([Rule.two_way(["couch"])]).expand(words("couch")).edge_count() == 1
+}
+
 test "phrases that overlap or nest all get edges" {
   rules = [
     Rule.one_way("new york", ["ny"]),

@@ -1,5 +1,5 @@
 import sim
-import synonyms { Allowance, Cap, Graph, Match, Phrase, Rule, Thesaurus, words }
+import synonyms { Allowance, Cap, Graph, Match, Phrase, PhraseList, Rule, Thesaurus, words }
 
 fn graph_of(rules: [Rule], query: [Text]) -> Graph { Thesaurus.new(rules).expand(query) }
 
@@ -27,6 +27,15 @@ test "a cap gives the first matches, and not the best" {
 test "a cap needs no allowance" {
   expect graph_of([], ["a"]).find_all(words("a b a a"), max_matches: 2).map(outline)
     == [(0, 1, 1.0), (2, 3, 1.0)]
+}
+
+test "matches that the list leaves out don't count toward the cap" {
+  listed = PhraseList.new([words("sofa bed")])
+  graph = Thesaurus.new([Rule.two_way(["couch", "sofa"])], listed: listed).expand(words("couch"))
+  document = words("sofa bed sofa sofa bed couch")
+  expect graph.find_all(document).map(outline) == [(2, 3, 1.0), (5, 6, 1.0)]
+  expect graph.find_all(document, max_matches: 1).map(outline) == [(2, 3, 1.0)]
+  expect graph.find_all(document, max_matches: each(2, 3)) == graph.find_all(document)
 }
 
 test "one page of matches doesn't pay for the rest" {

@@ -41,6 +41,16 @@ test "a full stop can be a barrier" {
   expect best("red couch", "red leather sofa.", loose) == (0, 3, 0.5)
 }
 
+test "any other mark is an extra word, and a full stop bars even after an abbreviation" {
+  expect best("red couch", "red, couch") is none
+
+  loose = Allowance.new(3, weight: 0.5, barriers: ["."])
+  expect best("red couch", "red, couch", loose) == (0, 3, 0.5)
+  expect best("red couch", "red chair! Blue sofa", loose) == (0, 5, 0.125)
+  expect best("red couch", "red 3.5 ft sofa", loose) == (0, 4, 0.25)
+  expect best("red couch", "red 3 ft. sofa", loose) is none
+}
+
 test "a rule with a mark has to be split as prose too" {
   expect best("saint", "st. louis", rules: [Rule.one_way("saint", ["st."])]) is none
   split = Rule { from: [prose_words("saint")], to: [prose_words("st.")] }

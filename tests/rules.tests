@@ -1,4 +1,4 @@
-import synonyms { Rule, words }
+import synonyms { Rule, Thesaurus, words }
 
 test "words splits at any run of whitespace, and changes nothing else" {
   expect words("  Sofa \t bed\n") == ["Sofa", "bed"]
@@ -45,4 +45,18 @@ test "a weight above 0 and at most 1 is accepted" {
 test "any other weight is refused" {
   weight = each(0.0, -0.5, 1.0 + F64.epsilon(), F64.infinity(), 0.0 / 0.0)
   expect Rule.two_way(["couch", "sofa"], weight).problem() == :weight_out_of_range
+}
+
+fn refusal_of(rule: Rule) -> Text {
+  _ = Thesaurus.new([rule]) catch refusal { return "{refusal}" }
+  panic("the rule was accepted")
+}
+
+test "several faults are refused for an empty side, then an empty phrase, and then the weight" {
+  expect refusal_of(Rule.one_way("", [], 2.0))
+    == "synonym rule 0 is invalid: each side needs at least one phrase"
+  expect refusal_of(Rule.one_way("", ["sofa"], 2.0))
+    == "synonym rule 0 is invalid: each phrase needs at least one word"
+  expect refusal_of(Rule.one_way("couch", ["sofa"], 2.0))
+    == "synonym rule 0 is invalid: the weight has to be above 0 and at most 1"
 }

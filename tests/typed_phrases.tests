@@ -82,3 +82,12 @@ test "a graph has no edge for a piece of a listed phrase" {
   substitutes = graph.edges_from(node)[1..].map(edge => (Int(edge.to), edge.words.join(" ")))
   expect substitutes == if node == 4 { [(6, "frankfurter")] } else { [] }
 }
+
+test "a phrase hides its words' rules only if it's listed" {
+  more_rules = [Rule.two_way(["new york", "big apple"]), Rule.one_way("new", ["big"], 0.5)]
+  unlisted = graph_of("new york", more_rules, phrases: [])
+  listed = graph_of("new york", more_rules, phrases: ["new york"])
+  expect best(unlisted, "big york") == (0, 2, 0.5)
+  expect best(listed, "big york") is none
+  expect best(unlisted, "big apple") == (0, 2, 1.0) and best(listed, "big apple") == (0, 2, 1.0)
+}
