@@ -38,30 +38,15 @@ pub fn Graph.match_whole(self, document: [Text], allowance: Allowance = strict) 
   }
 
   joints = @listed.find_joints(document)
-  var walk = Walk { graph: self, document, allowance, joints, first_start: 0, last_start: 0 }
-  walk.offer(Trail.empty(0, joints))
+  var walk = Walk.new(self, document, allowance, joints)
+  walk.start_at(0)
   for at in 0..document.size {
-    invariant at > 0 or walk.has_started(0)
-    invariant every other: Match {
-      if @covers(document, allowance, other) and other.start == 0 { walk.tracks(other, at) }
-    }
+    invariant walk.misses_nothing(at)
 
-    spec before = walk
-    _ = walk.advance(at)
-    prove every other: Match {
-      if @covers(document, allowance, other) and other.start == 0 { walk.tracks(other, at + 1) }
-    } by {
-      stays_on_track(before, walk, other, at)
-    }
+    _ = walk.step(at)
   }
 
-  prove every other: Match {
-    if @covers(document, allowance, other) and other.start == 0 and other.end == document.size {
-      walk.is_level_with(other, other.parts.size, other.extras.size)
-    }
-  }
-
-  @explain(document, allowance, try walk.advance(document.size))
+  @explain(document, allowance, try walk.step(document.size))
 }
 
 // Returns the best match anywhere in the document. Of those with the same score, that's the one
@@ -80,42 +65,20 @@ pub fn Graph.find_best(self, document: [Text], allowance: Allowance = strict) ->
   if @query.is_empty() { return none }
 
   joints = @listed.find_joints(document)
-  var walk = Walk {
-    graph: self,
-    document,
-    allowance,
-    joints,
-    first_start: 0,
-    last_start: document.size,
-  }
-
+  var walk = Walk.new(self, document, allowance, joints)
   var best: Trail? = none
+  proof readings_start_with_an_edge(self, document, allowance)
   for at in 0..document.size + 1 {
+    invariant walk.misses_nothing(at)
     invariant every other: Match {
-      if @covers(document, allowance, other) {
-        walk.tracks(other, at)
-          and (at <= other.end
-            or (best is some(trail) and trail.standing().is_as_good_as(other.standing())))
+      if @covers(document, allowance, other) and other.start < at {
+        walk.seeks(other)
+          and (at <= other.end or (best is some(trail) and trail.is_as_good_as(other)))
       }
     }
 
-    if at < document.size and @may_start_with(document[at]) { walk.offer(Trail.empty(at, joints)) }
-    spec before = walk
-
-    // At most words no trail is under way, and it's quicker not to make the call.
-    finished = if walk.trails.is_empty() { none } else { walk.advance(at) }
-    prove every other: Match {
-      if @covers(document, allowance, other) {
-        walk.tracks(other, at + 1)
-          and (at != other.end
-            or (finished is some(trail) and trail.standing().is_as_good_as(other.standing())))
-      }
-    } by {
-      can_start(self, document, allowance, other)
-      stays_on_track(before, walk, other, at)
-    }
-
-    trail = finished else continue
+    if at < document.size and @may_start_with(document[at]) { walk.start_at(at) }
+    trail = walk.step(at) else continue
 
     // Nothing later can beat it.
     if trail.is_as_typed() { return @explain(document, allowance, trail) }
@@ -144,18 +107,11 @@ pub fn Graph.find_all(
     }
   }
 
-  prove every other: Match {
-    if @covers(document, allowance, other) and not @query.is_empty() {
-      other.start < document.size and @may_start_with(document[other.start])
-    }
-  } by {
-    can_start(self, document, allowance, other)
-  }
-
   if max_matches == 0 { return [] }
 
   joints = @listed.find_joints(document)
   var matches = List<Match>()
+  proof readings_start_with_an_edge(self, document, allowance)
   for start, word in document {
     invariant every found in matches {
       @accepts(document, allowance, found) and found.start < start
@@ -202,60 +158,26 @@ fn Graph.find_from(
   }
 
   var matches = List<Match>()
-  var walk = Walk {
-    graph: self,
-    document,
-    allowance,
-    joints,
-    first_start: start,
-    last_start: start,
-  }
-
-  walk.offer(Trail.empty(start, joints))
-  prove every other: Match {
-    if @covers(document, allowance, other) and other.start == start {
-      walk.tracks(other, start) and start <= other.end
-    }
-  } by {
-    nothing_to_track(walk, other, start)
-  }
-
+  var walk = Walk.new(self, document, allowance, joints)
+  walk.start_at(start)
+  proof readings_start_with_an_edge(self, document, allowance)
   for at in start..document.size + 1 {
+    invariant walk.misses_nothing(at)
     invariant every found in matches {
       @accepts(document, allowance, found) and found.start == start and found.end < at
     }
 
-    invariant at > start or walk.has_started(start)
     invariant every other: Match {
-      if @covers(document, allowance, other) and other.start == start {
-        walk.tracks(other, at) and (at <= other.end or has_match_for(matches, other))
-      }
+      if walk.seeks(other) and other.end < at { has_match_for(matches, other) }
     }
 
     if matches.size == room { break }
     if walk.trails.is_empty() {
-      prove every other: Match {
-        if @covers(document, allowance, other) and other.start == start { other.end < at }
-      } by {
-        has_a_trail(walk, other, at)
-      }
-
+      proof nothing_is_under_way(walk, at)
       break
     }
 
-    spec before = walk
-    finished = walk.advance(at)
-    prove every other: Match {
-      if @covers(document, allowance, other) and other.start == start {
-        walk.tracks(other, at + 1)
-          and (at != other.end
-            or (finished is some(trail) and trail.standing().is_as_good_as(other.standing())))
-      }
-    } by {
-      stays_on_track(before, walk, other, at)
-    }
-
-    if finished is some(trail) { matches.push(@explain(document, allowance, trail)) }
+    if walk.step(at) is some(trail) { matches.push(@explain(document, allowance, trail)) }
   }
 
   matches

@@ -163,12 +163,10 @@ type Walk {
   document: [Text],
   allowance: read Allowance,
   joints: read Joints,
-
-  // Every trail starts between these two positions.
-  first_start: Size,
-  last_start: Size,
-
   trails: Map<Size, Map<State, Frozen<Trail>>> = Map(),
+
+  // The positions that `start_at` has been given, which only claims read.
+  starts: ProofOnly<SpecSet<Size>> = proof_only(SpecSet<Size>()),
 }
   claim @joints.are_for(@graph.listed, @document)
   claim every end, rivals in @trails {
@@ -176,15 +174,72 @@ type Walk {
       trail.end == end
         and trail.node <= @graph.query.size
         and state == @graph.state_at(trail.node, trail.extras, trail.next)
-        and @first_start <= trail.start <= @last_start
-        and trail.is_sound(@graph, @document, @allowance)
+        and @may_keep(trail.value)
     }
   }
 
+spec fn Walk.may_keep(self, trail: Trail) -> Bool {
+  trail.is_sound(@graph, @document, @allowance) and @starts.has(trail.start)
+}
+
+// Whether the trail is a whole reading, which ends at `at`.
+spec fn Walk.may_return(self, trail: Trail, at: Int) -> Bool {
+  @may_keep(trail)
+    and trail.end == at
+    and trail.node == @graph.query.size
+    and trail.may_end(@graph, @document)
+}
+
+// A walk finds nothing until it's given somewhere to start.
+fn Walk.new(graph: Graph, document: [Text], allowance: Allowance, joints: Joints) -> Walk {
+  proved require joints.are_for(graph.listed, document)
+
+  Walk { graph, document, allowance, joints }
+}
+
+// Looks for the readings that start at `at`, as well as those that are under way. Call it just
+// before the step from there.
+inline fn Walk.start_at(edit self, at: Size) {
+  proved require at <= @document.size and @misses_nothing(at)
+
+  claim @misses_nothing(at) and identical(@starts, (old @starts).with_key(at))
+
+  spec before = self
+  @starts = proof_only(@starts.with_key(at))
+  @offer(Trail.empty(at, @joints))
+  proof starting_misses_nothing(before, self, at)
+}
+
+// Goes on from `at`, and returns the best reading that ends there. Call it for each position in
+// turn.
+inline fn Walk.step(edit self, at: Size) -> Trail? {
+  proved require @misses_nothing(at)
+
+  claim @misses_nothing(at + 1) and identical(@starts, old @starts)
+  claim if result is some(trail) { @may_return(trail, at) }
+  claim every other: Match {
+    if @seeks(other) and other.end == at { result is some(trail) and trail.is_as_good_as(other) }
+  }
+
+  // At most words no trail is under way, and it's quicker not to make the call.
+  spec before = self
+  finished = if @trails.is_empty() { none } else { @advance(at) }
+  prove every other: Match {
+    if @seeks(other) {
+      @tracks(other, at + 1)
+        and (at != other.end or (finished is some(trail) and trail.is_as_good_as(other)))
+    }
+  } by {
+    prove before.seeks(other)
+    stays_on_track(before, self, other, at)
+  }
+
+  finished
+}
+
 // Keeps the trail, unless there's one as good that ends at the same position and state.
 fn Walk.offer(edit self, take trail: Trail) {
-  proved require trail.is_sound(@graph, @document, @allowance)
-    and @first_start <= trail.start <= @last_start
+  proved require @may_keep(trail)
 
   claim @keeps_up_with(old self, -1)
     and @has_trail(old trail.end, old trail.node, (old trail).standing())
@@ -196,16 +251,9 @@ fn Walk.offer(edit self, take trail: Trail) {
 }
 
 // Extends each trail that ends at `at`, and returns the one that has reached the last node there,
-// if any has and it may end there. Call it for each position in turn.
+// if any has and it may end there.
 fn Walk.advance(edit self, at: Size) -> Trail? {
-  claim if result is some(trail) {
-    trail.is_sound(@graph, @document, @allowance)
-      and @first_start <= trail.start <= @last_start
-      and trail.end == at
-      and trail.node == @graph.query.size
-      and trail.may_end(@graph, @document)
-  }
-
+  claim if result is some(trail) { @may_return(trail, at) }
   claim if (old self).trail_at(at, @graph.query.size, 0, :anything) is some(kept)
       and kept.may_end(@graph, @document) {
     identical(result, kept)
@@ -237,9 +285,7 @@ fn Walk.advance(edit self, at: Size) -> Trail? {
 // Offers a trail that takes the next word as an extra one, if that's allowed. A trail at node 0 has
 // no part yet, and one at the last node is never extended, so the word lies between two parts.
 fn Walk.pass_over(edit self, trail: Frozen<Trail>) {
-  proved require trail.is_sound(@graph, @document, @allowance)
-    and @first_start <= trail.start <= @last_start
-  proved require trail.node < @graph.nodes.size
+  proved require @may_keep(trail.value) and trail.node < @graph.nodes.size
 
   claim @keeps_up_with(old self, -1) and @has_passed_over(trail.value)
 
@@ -252,9 +298,7 @@ fn Walk.pass_over(edit self, trail: Frozen<Trail>) {
 
 // Offers a longer trail for each edge that it may take, and whose words all come next.
 fn Walk.extend(edit self, trail: Frozen<Trail>) {
-  proved require trail.is_sound(@graph, @document, @allowance)
-    and @first_start <= trail.start <= @last_start
-  proved require trail.node < @graph.nodes.size
+  proved require @may_keep(trail.value) and trail.node < @graph.nodes.size
 
   claim @keeps_up_with(old self, -1) and @has_extended(trail.value)
 

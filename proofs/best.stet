@@ -19,6 +19,10 @@ spec fn Match.standing(self) -> Standing {
   Standing { score: @score, extras: @extras.size, is_as_typed: @is_as_typed() }
 }
 
+spec fn Trail.is_as_good_as(self, other: Match) -> Bool {
+  @standing().is_as_good_as(other.standing())
+}
+
 // The standing of the match's first k parts and first j extra words.
 spec fn Match.standing_after(
   self,
@@ -135,6 +139,20 @@ spec fn Walk.tracks(self, found: Match, at: Int) -> Bool {
   }
 }
 
+// Whether this is one of the readings that the walk has to find, or do as well as.
+spec fn Walk.seeks(self, found: Match) -> Bool {
+  @graph.covers(@document, @allowance, found) and @starts.has(found.start)
+}
+
+// Whether a walk that's about to step from `at` is doing as well as every reading that it seeks.
+spec fn Walk.misses_nothing(self, at: Int) -> Bool {
+  every found: Match {
+    if @seeks(found) {
+      @tracks(found, at) and (found.start < at or (found.start == at and @has_started(at)))
+    }
+  }
+}
+
 // One advance keeps a walk level with any reading, if it has a trail from where that one starts.
 proof fn stays_on_track(before: Walk, after: Walk, found: Match, at: Int) {
   require after.graph.covers(after.document, after.allowance, found), after.has_advanced(before, at)
@@ -243,13 +261,15 @@ proof fn takes_the_extra_word(before: Walk, after: Walk, found: Match, k: Int, j
 }
 
 // So a walk that has run out of trails has no reading left to finish.
-proof fn has_a_trail(walk: Walk, found: Match, at: Int) {
-  require found.lines_up(walk.graph.query, walk.document), walk.tracks(found, at)
+proof fn nothing_is_under_way(walk: Walk, at: Int) {
+  require walk.misses_nothing(at), walk.trails.is_empty()
 
-  claim if found.start < at <= found.end { not walk.trails.is_empty() }
-
-  if found.start < at <= found.end {
-    something_spans(found, at, found.parts.size, found.extras.size)
+  claim every found: Match {
+    if walk.seeks(found) { found.end < at }
+  } by {
+    if found.start < at <= found.end {
+      something_spans(found, at, found.parts.size, found.extras.size)
+    }
   }
 }
 
@@ -282,6 +302,21 @@ proof fn nothing_to_track(walk: Walk, found: Match, at: Size) {
   }
 }
 
+proof fn starting_misses_nothing(before: Walk, after: Walk, at: Size) {
+  require identical(before.graph, after.graph), before.document == after.document
+  require identical(before.allowance, after.allowance),
+    identical(after.starts, before.starts.with_key(at))
+  require before.misses_nothing(at), after.keeps_up_with(before, -1), after.has_started(at)
+
+  claim after.misses_nothing(at)
+
+  prove every found: Match {
+    if after.seeks(found) { after.tracks(found, at) and found.start <= at }
+  } by {
+    if found.start == at { nothing_to_track(after, found, at) } else { prove before.seeks(found) }
+  }
+}
+
 proof fn something_spans(found: Match, at: Int, k: Int, j: Int) {
   require found.is_unbroken(k, j), found.start < at <= found.boundary(k, j)
   decreases k + j
@@ -298,13 +333,16 @@ proof fn something_spans(found: Match, at: Int, k: Int, j: Int) {
 }
 
 // So the positions that `may_start_with` passes over begin no reading.
-proof fn can_start(graph: Graph, document: [Text], allowance: Allowance, found: Match) {
-  require graph.covers(document, allowance, found), not graph.query.is_empty()
-
-  claim found.start < document.size
-  claim any edge in graph.nodes[0].edges { edge.words[0] == document[found.start] }
-
-  parts_move_forward(found, graph.query, document, found.parts.size, found.extras.size)
+proof fn readings_start_with_an_edge(graph: Graph, document: [Text], allowance: Allowance) {
+  claim every found: Match {
+    if graph.covers(document, allowance, found) and not graph.query.is_empty() {
+      found.start <= found.end
+        and found.start < document.size
+        and any edge in graph.nodes[0].edges { edge.words[0] == document[found.start] }
+    }
+  } by {
+    parts_move_forward(found, graph.query, document, found.parts.size, found.extras.size)
+  }
 }
 
 proof fn product_keeps_order(high: F64, low: F64, weight: Score) {
