@@ -1,4 +1,4 @@
-// Matches documents against a graph, and explains each match.
+// The three searches of a document, and the matches that they return.
 
 part of synonyms
 
@@ -181,80 +181,4 @@ fn Graph.find_from(
   }
 
   matches
-}
-
-// Turns a trail that has reached the last node into a match, by following it back to its start.
-fn Graph.explain(self, document: [Text], allowance: Allowance, trail: Trail) -> Match {
-  proved require trail.is_sound(self, document, allowance) and trail.node == @query.size
-  proved require trail.may_end(self, document)
-
-  claim @accepts(document, allowance, result)
-  claim result.start == trail.start and result.end == trail.end and result.score == trail.score
-  claim result.extras.size == trail.extras and if trail.is_as_typed() { result.is_as_typed() }
-
-  var parts = List<Part>(), extras = List<Extra>(), rest = trail
-  spec var marks: [Mark] = [trail.mark(0, 0)]
-  while rest.last is some(step) {
-    invariant marks.size > 0
-      and marks[0] == trail.mark(0, 0)
-      and marks[marks.size - 1] == rest.mark(parts.size, extras.size)
-    invariant every i in 1..marks.size { marks[i].leads_to(marks[i - 1], parts, extras) }
-    invariant extras.size + rest.extras == trail.extras
-    invariant every extra in extras {
-      extra.quotes(document) and allowance.permits(extra.word, extra.weight)
-    }
-
-    invariant rest.is_sound(self, document, allowance) and rest.start == trail.start
-    invariant every part in parts { part.quotes(@query, document) and @has_part(part) }
-    invariant if trail.substitutions == 0 {
-      rest.substitutions == 0 and every part in parts { part.rules.is_empty() }
-    }
-
-    invariant every k, part in parts {
-      part.query_end == if k == 0 { trail.node } else { parts[k - 1].query_start }
-    }
-
-    invariant rest.node == if parts.last() is some(part) { part.query_start } else { trail.node }
-    invariant trail.is_as_typed() or rest.is_joined_to(parts, @listed, document)
-    invariant every k, part in parts {
-      if @listed.has_joint(@query, part.query_start) {
-        part.start == if k + 1 < parts.size { parts[k + 1].end } else { rest.end }
-      }
-    }
-
-    decreases rest.end
-
-    at = step.before.end
-    match step.move {
-      :extra(weight) => extras.push(Extra { word: document[at], position: at, weight })
-      :edge(id) => {
-        edge = @nodes[step.before.node].edges[id]
-        parts.push(Part {
-          words: document[at..rest.end],
-          start: at,
-          end: rest.end,
-          original: @query[edge.from..edge.to],
-          query_start: edge.from,
-          query_end: edge.to,
-          weight: edge.weight,
-          rules: edge.rules(),
-        })
-      }
-    }
-
-    rest = step.before.value
-    spec marks = marks + [rest.mark(parts.size, extras.size)]
-  }
-
-  spec last_parts_first = parts
-  spec last_extras_first = extras
-  parts.reverse()
-  extras.reverse()
-  found = Match { start: trail.start, end: trail.end, score: trail.score, parts, extras }
-  proof marks_line_up(found, marks, last_parts_first, last_extras_first, 0)
-  prove if not trail.is_as_typed() { not found.takes_a_piece(@listed, document) } by {
-    joined_parts_take_no_piece(found, rest, last_parts_first, @listed, document)
-  }
-
-  found
 }

@@ -11,6 +11,6 @@ must terminate
 import ./phrase_index { PhraseIndex }
 
 part rules, prose, phrase_list, chains, agenda, thesaurus, graph, allowance, walk, matches
-part edge_cap, match_specs
+part explain, edge_cap, match_specs
 part proofs/weights, proofs/complete, proofs/best, proofs/explained, proofs/extras, proofs/original
 part proofs/joints, proofs/typed, proofs/counted, proofs/first
