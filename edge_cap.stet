@@ -48,7 +48,7 @@ fn Thesaurus.fits(self, query: [Text], max_edges: Cap) -> Bool {
       if graph.is_expansion(self, query) { room == max_edges - graph.edges_so_far(from, []) }
     }
 
-    sizes = @triggers.prefix_sizes(query[from..])
+    sizes = @replaceable_sizes(query, joints, from)
     for i, size in sizes {
       invariant every graph: Graph {
         if graph.is_expansion(self, query) {
@@ -56,21 +56,16 @@ fn Thesaurus.fits(self, query: [Text], max_edges: Cap) -> Bool {
         }
       }
 
-      proof cuts_only_at_joints(@listed, query, from, from + size)
       prove every graph: Graph {
         if graph.is_expansion(self, query) {
           graph.edges_so_far(from, sizes[..i + 1])
               == graph.edges_so_far(from, sizes[..i]) + graph.substitute_count(from, from + size)
             and graph.edges_so_far(from, sizes[..i + 1]) <= graph.nodes.sum(node => node.edges.size)
-            and if @listed.is_cut_by(query, from, from + size) {
-              graph.substitute_count(from, from + size) == 0
-            }
         }
       } by {
         counts_one_more_size(self, graph, from, sizes[..i], size)
       }
 
-      if joints.has(from) or joints.has(from + size) { continue }
       count = @count_substitutes(query, from, from + size, room) else return false
       room -= count
     }

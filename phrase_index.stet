@@ -15,7 +15,7 @@ pub type PhraseIndex {
     if sizes.has(1) { @ids.has([word]) }
   }
 
-spec fn has_no_repeats(sizes: [Size]) -> Bool {
+pub spec fn has_no_repeats(sizes: [Size]) -> Bool {
   every i in 0..sizes.size {
     every j in 0..i { sizes[j] != sizes[i] }
   }

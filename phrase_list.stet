@@ -67,6 +67,8 @@ type Joints { is_joint: List<Bool> = [] }
 
 fn Joints.has(self, gap: Int) -> Bool { @is_joint.get(gap) == true }
 
+fn Joints.is_empty(self) -> Bool { @is_joint.is_empty() }
+
 fn PhraseList.find_joints(self, text: [Text]) -> Joints {
   claim result.are_for(self, text)
 

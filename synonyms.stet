@@ -8,7 +8,7 @@ pub module
 must not panic
 must terminate
 
-import ./phrase_index { PhraseIndex }
+import ./phrase_index { PhraseIndex, has_no_repeats }
 
 part rules, prose, phrase_list, chains, agenda, thesaurus, graph, allowance, walk, matches
 part explain, edge_cap, match_specs

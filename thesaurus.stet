@@ -97,7 +97,7 @@ pub fn Thesaurus.expand(self, query: [Text]) -> Graph {
     invariant every at, node in nodes { @has_all_edges(node.edges, query, at) }
 
     var edges: List<Edge> = [Edge { from, to: from + 1, words: [word], weight: 1.0, chain: none }]
-    sizes = @triggers.prefix_sizes(query[from..])
+    sizes = @replaceable_sizes(query, joints, from)
     for i, size in sizes {
       // The edges are the query's word, and all the substitutes of each phrase that's done.
       invariant every done in sizes[..i] { @has_all_substitutes(edges, query, from, from + done) }
@@ -105,9 +105,6 @@ pub fn Thesaurus.expand(self, query: [Text]) -> Graph {
         (edge.to == from + 1 and edge.words == [word]) or sizes[..i].has(edge.to - from)
       }
 
-      // A substitute that begins or ends at a joint would stand for a piece of a listed phrase.
-      proof cuts_only_at_joints(@listed, query, from, from + size)
-      if joints.has(from) or joints.has(from + size) { continue }
       edges.append(@substitutes(query, from, from + size))
     }
 
@@ -116,6 +113,39 @@ pub fn Thesaurus.expand(self, query: [Text]) -> Graph {
   }
 
   Graph { query, nodes, listed: @listed, joints }
+}
+
+// Returns the size of each run of the query's words that begins at `from` and may be replaced.
+inline fn Thesaurus.replaceable_sizes(
+  self,
+  query: [Text],
+  joints: Joints,
+  from: Size,
+) -> List<Size> {
+  proved require from < query.size and joints.are_for(@listed, query)
+
+  claim every size in result { @may_replace(query, from, from + size) }
+  claim @has_replaceable_sizes(result, query, from) and has_no_repeats(result)
+
+  // A substitute that begins or ends at a joint would stand for a piece of a listed phrase.
+  proof cuts_only_at_joints(@listed, query, from)
+  if joints.has(from) { return [] }
+  var sizes = @triggers.prefix_sizes(query[from..])
+  if not joints.is_empty() { sizes.retain(size => not joints.has(from + size)) }
+  sizes
+}
+
+// Whether some rule is for `query[from..to]`, and that has no piece of a listed phrase.
+spec fn Thesaurus.may_replace(self, query: [Text], from: Int, to: Int) -> Bool {
+  0 <= from < to <= query.size
+    and not @triggers.get(query[from..to]).is_empty()
+    and not @listed.is_cut_by(query, from, to)
+}
+
+spec fn Thesaurus.has_replaceable_sizes(self, sizes: [Size], query: [Text], from: Int) -> Bool {
+  every size in 1..=query.size - from {
+    if @may_replace(query, from, from + size) { sizes.has(size) }
+  }
 }
 
 // Returns one edge for each other phrase that can stand for `query[from..to]`, best first.

@@ -191,7 +191,7 @@ proof fn every_chain_is_matched(
   }
 }
 
-// It's enough to have the query's own word, and the substitutes of each phrase that's in the index.
+// It's enough to have the query's own word, and the substitutes of each run that may be replaced.
 proof fn other_phrases_have_no_substitutes(
   thesaurus: Thesaurus,
   edges: [Edge],
@@ -205,9 +205,7 @@ proof fn other_phrases_have_no_substitutes(
     thesaurus.has_all_substitutes(edges, query, from, from + size)
   }
 
-  require every size in 0..=query.size - from {
-    sizes.has(size) or thesaurus.triggers.get(query[from..][..size]).is_empty()
-  }
+  require thesaurus.has_replaceable_sizes(sizes, query, from)
 
   claim thesaurus.has_all_edges(edges, query, from)
 

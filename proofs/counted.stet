@@ -233,9 +233,6 @@ proof fn counts_one_more_size(
   claim graph.edges_so_far(from, sizes + [size])
     == graph.edges_so_far(from, sizes) + graph.substitute_count(from, from + size)
   claim graph.edges_so_far(from, sizes + [size]) <= graph.nodes.sum(node => node.edges.size)
-  claim if thesaurus.listed.is_cut_by(graph.query, from, from + size) {
-    graph.substitute_count(from, from + size) == 0
-  }
 
   are_all_substitutes(thesaurus, graph, from)
   prove graph.nodes[from + 1..].sum(node => node.edges.size) >= graph.nodes.size - from - 1
@@ -243,9 +240,7 @@ proof fn counts_one_more_size(
 
 proof fn counts_the_whole_node(thesaurus: Thesaurus, graph: Graph, from: Size, sizes: [Size]) {
   require graph.follows(thesaurus), from < graph.query.size
-  require every size in 0..=graph.query.size - from {
-    sizes.has(size) or thesaurus.triggers.get(graph.query[from..][..size]).is_empty()
-  }
+  require thesaurus.has_replaceable_sizes(sizes, graph.query, from)
 
   claim graph.edges_so_far(from + 1, []) == graph.edges_so_far(from, sizes)
 

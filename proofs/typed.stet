@@ -81,11 +81,13 @@ proof fn stays_in_a_row(
   }
 }
 
-proof fn cuts_only_at_joints(listed: PhraseList, query: [Text], from: Int, to: Int) {
-  require from < to
-
-  claim listed.is_cut_by(query, from, to)
-    == (listed.has_joint(query, from) or listed.has_joint(query, to))
+proof fn cuts_only_at_joints(listed: PhraseList, query: [Text], from: Int) {
+  claim every to: Int {
+    if from < to {
+      listed.is_cut_by(query, from, to)
+        == (listed.has_joint(query, from) or listed.has_joint(query, to))
+    }
+  }
 }
 
 proof fn extra_word_is_at_no_joint(
