@@ -31,7 +31,8 @@ pub fn Thesaurus.expand_within(self, query: [Text], max_edges: Cap) -> Graph fai
   @expand(query)
 }
 
-// Whether the query's graph would have at most `max_edges` edges. It stops counting once it's past.
+// Whether the query's graph would have at most `max_edges` edges. It goes through the same runs as
+// `expand`, but builds nothing, and stops counting once it's past.
 fn Thesaurus.fits(self, query: [Text], max_edges: Cap) -> Bool {
   claim every graph: Graph {
     if graph.is_expansion(self, query) {
@@ -44,39 +45,18 @@ fn Thesaurus.fits(self, query: [Text], max_edges: Cap) -> Bool {
   joints = @listed.find_joints(query)
   var room: Cap = max_edges - query.size
   for from in 0..query.size {
-    invariant every graph: Graph {
-      if graph.is_expansion(self, query) { room == max_edges - graph.edges_so_far(from, []) }
-    }
+    invariant @has_counted(query, from, [], max_edges - room)
 
     sizes = @replaceable_sizes(query, joints, from)
     for i, size in sizes {
-      invariant every graph: Graph {
-        if graph.is_expansion(self, query) {
-          room == max_edges - graph.edges_so_far(from, sizes[..i])
-        }
-      }
+      invariant @has_counted(query, from, sizes[..i], max_edges - room)
 
-      prove every graph: Graph {
-        if graph.is_expansion(self, query) {
-          graph.edges_so_far(from, sizes[..i + 1])
-              == graph.edges_so_far(from, sizes[..i]) + graph.substitute_count(from, from + size)
-            and graph.edges_so_far(from, sizes[..i + 1]) <= graph.nodes.sum(node => node.edges.size)
-        }
-      } by {
-        counts_one_more_size(self, graph, from, sizes[..i], size)
-      }
-
+      proof counts_one_more_size(self, query, from, sizes[..i], size)
       count = @count_substitutes(query, from, from + size, room) else return false
       room -= count
     }
 
-    prove every graph: Graph {
-      if graph.is_expansion(self, query) {
-        graph.edges_so_far(from + 1, []) == graph.edges_so_far(from, sizes)
-      }
-    } by {
-      counts_the_whole_node(self, graph, from, sizes)
-    }
+    proof counts_the_whole_node(self, query, from, sizes)
   }
 
   true
@@ -85,8 +65,9 @@ fn Thesaurus.fits(self, query: [Text], max_edges: Cap) -> Bool {
 // Returns how many other phrases can stand for `query[from..to]`, or none if that's more than
 // `room`.
 //
-// `substitutes` can't stop as early, since it has to weigh all of a phrase's rules to find the
-// best.
+// It has to reach just the phrases that `substitutes` does, and the proof fails if it doesn't. It
+// can't share that search, which queues all of a phrase's rules to find the heaviest, and so pays
+// for them all before it has one edge. A count needs no weights, so this takes a rule at a time.
 fn Thesaurus.count_substitutes(self, query: [Text], from: Size, to: Size, room: Cap) -> Size? {
   require from < to <= query.size
   proved require not @listed.is_cut_by(query, from, to)
@@ -108,8 +89,8 @@ fn Thesaurus.count_substitutes(self, query: [Text], from: Size, to: Size, room: 
   while done < reached.size and (done == 0 or @chaining is :chained) {
     invariant 0 <= done <= reached.size <= room + 1
     invariant @reaches_all(query[from..to], reached)
-    invariant @has_followed(reached.keys()[..done], used_rules)
-    invariant @has_delivered(used_rules, reached, -1)
+    invariant @has_used_rules_for(reached.keys()[..done], used_rules)
+    invariant @has_reached_answers(used_rules, reached, -1)
     decreases room + 1 - done
 
     source = copy reached.key_at(done)
@@ -118,15 +99,15 @@ fn Thesaurus.count_substitutes(self, query: [Text], from: Size, to: Size, room: 
     for i, id in ids {
       invariant before.keys().is_prefix_of(reached.keys()) and reached.size <= room + 1
       invariant @reaches_all(query[from..to], reached)
-      invariant @has_followed(before.keys()[..done], used_rules)
-      invariant @has_delivered(used_rules, reached, -1)
+      invariant @has_used_rules_for(before.keys()[..done], used_rules)
+      invariant @has_reached_answers(used_rules, reached, -1)
       invariant every earlier in ids[..i] { used_rules.has(earlier) }
 
       if not used_rules.add(id) { continue }
       for k, phrase in @rules[id].to {
         invariant before.keys().is_prefix_of(reached.keys()) and reached.size <= room + 1
         invariant @reaches_all(query[from..to], reached)
-        invariant @has_delivered(used_rules, reached, id)
+        invariant @has_reached_answers(used_rules, reached, id)
         invariant every earlier in @rules[id].to[..k] { reached.has(earlier) }
 
         proof reaches_one_more(self, query[from..to], source, done, id, phrase)

@@ -152,6 +152,9 @@ spec fn Thesaurus.has_replaceable_sizes(self, sizes: [Size], query: [Text], from
 //
 // This is Dijkstra's search. A chain never gains weight as it grows, so the first one to reach a
 // phrase or a rule is the best, and each rule is followed only once. That's what ends a circle.
+//
+// `count_substitutes` follows the same rules with no weights, so that it can stop at a cap, which
+// this search can't. Make any change to which phrases are reached there too.
 fn Thesaurus.substitutes(self, query: [Text], from: Size, to: Size) -> List<Edge> {
   require from < to <= query.size
   proved require not @listed.is_cut_by(query, from, to)

@@ -27,6 +27,13 @@ spec fn Graph.edges_so_far(self, from: Int, sizes: [Size]) -> Int {
     + @substitutes_at(from).count(edge => sizes.has(edge.to - from))
 }
 
+// Whether `count` is that number for the query's graph, which is never built, and so is described.
+spec fn Thesaurus.has_counted(self, query: [Text], from: Int, sizes: [Size], count: Int) -> Bool {
+  every graph: Graph {
+    if graph.is_expansion(self, query) { graph.edges_so_far(from, sizes) == count }
+  }
+}
+
 // Whether a chain of at most `most` rules leads from one phrase to the other.
 spec fn Thesaurus.reaches(self, original: [Text], phrase: [Text], most: Int) -> Bool {
   any steps: List<Size> {
@@ -43,14 +50,15 @@ spec fn Thesaurus.reaches_all(self, original: [Text], reached: Set<Phrase>) -> B
     and every i, phrase in reached.keys() { @reaches(original, phrase, i) }
 }
 
-spec fn Thesaurus.has_followed(self, phrases: [Phrase], used_rules: Set<Size>) -> Bool {
+// Whether every rule for one of these phrases has been used.
+spec fn Thesaurus.has_used_rules_for(self, phrases: [Phrase], used_rules: Set<Size>) -> Bool {
   every phrase in phrases {
     every id in @triggers.get(phrase) { used_rules.has(id) }
   }
 }
 
 // Whether each used rule, apart from `current`, has reached all of its phrases.
-spec fn Thesaurus.has_delivered(
+spec fn Thesaurus.has_reached_answers(
   self,
   used_rules: Set<Size>,
   reached: Set<Phrase>,
@@ -159,11 +167,11 @@ proof fn each_edge_has_a_phrase(
   used_rules: Set<Size>,
 ) {
   require from < to <= query.size, reached.size > 0, reached.keys()[0] == query[from..to]
-  require thesaurus.has_followed(
+  require thesaurus.has_used_rules_for(
     reached.keys()[..if thesaurus.chaining is :chained { reached.size } else { 1 }],
     used_rules,
   )
-  require thesaurus.has_delivered(used_rules, reached, -1)
+  require thesaurus.has_reached_answers(used_rules, reached, -1)
 
   claim every graph: Graph {
     if graph.is_expansion(thesaurus, query) { graph.substitute_count(from, to) <= reached.size - 1 }
@@ -191,11 +199,11 @@ proof fn no_chain_leaves(
   words: Phrase,
 ) {
   require reached.size > 0
-  require thesaurus.has_followed(
+  require thesaurus.has_used_rules_for(
     reached.keys()[..if thesaurus.chaining is :chained { reached.size } else { 1 }],
     used_rules,
   )
-  require thesaurus.has_delivered(used_rules, reached, -1)
+  require thesaurus.has_reached_answers(used_rules, reached, -1)
   require leads(thesaurus.rules, steps, reached.keys()[0], words)
   require thesaurus.chaining is :chained or steps.size <= 1
   decreases steps.size
@@ -223,29 +231,36 @@ proof fn are_all_substitutes(thesaurus: Thesaurus, graph: Graph, from: Size) {
 
 proof fn counts_one_more_size(
   thesaurus: Thesaurus,
-  graph: Graph,
+  query: [Text],
   from: Size,
   sizes: [Size],
   size: Size,
 ) {
-  require graph.follows(thesaurus), from < graph.query.size, not sizes.has(size)
+  require from < query.size, not sizes.has(size)
 
-  claim graph.edges_so_far(from, sizes + [size])
-    == graph.edges_so_far(from, sizes) + graph.substitute_count(from, from + size)
-  claim graph.edges_so_far(from, sizes + [size]) <= graph.nodes.sum(node => node.edges.size)
-
-  are_all_substitutes(thesaurus, graph, from)
-  prove graph.nodes[from + 1..].sum(node => node.edges.size) >= graph.nodes.size - from - 1
+  claim every graph: Graph {
+    if graph.is_expansion(thesaurus, query) {
+      graph.edges_so_far(from, sizes) + graph.substitute_count(from, from + size)
+        == graph.edges_so_far(from, sizes + [size])
+        <= graph.nodes.sum(node => node.edges.size)
+    }
+  } by {
+    are_all_substitutes(thesaurus, graph, from)
+    prove graph.nodes[from + 1..].sum(node => node.edges.size) >= graph.nodes.size - from - 1
+  }
 }
 
-proof fn counts_the_whole_node(thesaurus: Thesaurus, graph: Graph, from: Size, sizes: [Size]) {
-  require graph.follows(thesaurus), from < graph.query.size
-  require thesaurus.has_replaceable_sizes(sizes, graph.query, from)
+proof fn counts_the_whole_node(thesaurus: Thesaurus, query: [Text], from: Size, sizes: [Size]) {
+  require from < query.size, thesaurus.has_replaceable_sizes(sizes, query, from)
 
-  claim graph.edges_so_far(from + 1, []) == graph.edges_so_far(from, sizes)
-
-  are_all_substitutes(thesaurus, graph, from)
-  prove every edge in graph.substitutes_at(from) { sizes.has(edge.to - from) } by {
-    first_rule_is_filed(thesaurus, steps_of(edge.chain), graph.query[from..edge.to], edge.words)
+  claim every graph: Graph {
+    if graph.is_expansion(thesaurus, query) {
+      graph.edges_so_far(from + 1, []) == graph.edges_so_far(from, sizes)
+    }
+  } by {
+    are_all_substitutes(thesaurus, graph, from)
+    prove every edge in graph.substitutes_at(from) { sizes.has(edge.to - from) } by {
+      first_rule_is_filed(thesaurus, steps_of(edge.chain), query[from..edge.to], edge.words)
+    }
   }
 }
