@@ -170,28 +170,17 @@ fn Thesaurus.substitutes(self, query: [Text], from: Size, to: Size) -> List<Edge
   @follow_rules(query[from..to], none, edit agenda)
   spec var weights = SpecMap<Phrase, F64>().with_entry(agenda.original, 1.0)
   while agenda.next() is some(best) {
-    invariant agenda.is_for(self) and agenda.original == query[from..to]
-
-    // The edges so far are all ones that the rules allow, at the weights that were recorded.
-    invariant every edge in edges { edge.replaces(from, to, self, query) }
-    invariant records(weights, seen, edges, agenda.original)
-    invariant are_distinct(edges)
-    invariant every edge in edges { seen.has(edge.words) and edge.words != query[from..to] }
-    invariant agenda.has_followed(self, weights) and agenda.has_delivered(@rules, weights, -1)
+    invariant @is_searching(query, from, to, agenda, edges, seen, weights)
+    invariant agenda.has_delivered(@rules, weights, -1)
     decreases agenda.work_left(@rules)
 
     proof pigeonhole_in_range(agenda.used_rules.keys(), id => id, 0, @rules.size)
     spec work = agenda.work_left(@rules)
     chain = Frozen.of(best)
     for i, phrase in @rules[chain.rule].to {
-      invariant agenda.is_for(self) and agenda.original == query[from..to]
+      invariant @is_searching(query, from, to, agenda, edges, seen, weights)
       invariant agenda.work_left(@rules) == work and agenda.may_follow(chain)
-      invariant every edge in edges { edge.replaces(from, to, self, query) }
-      invariant records(weights, seen, edges, agenda.original)
-      invariant are_distinct(edges)
-      invariant every edge in edges { seen.has(edge.words) and edge.words != query[from..to] }
-      invariant agenda.has_followed(self, weights)
-        and agenda.has_delivered(@rules, weights, chain.rule)
+      invariant agenda.has_delivered(@rules, weights, chain.rule)
       invariant agenda.source(chain.rule) == weight_after(chain.previous)
       invariant every k in 0..i { weights.has(@rules[chain.rule].to[k]) }
 

@@ -107,6 +107,28 @@ spec fn Agenda.has_delivered(
   }
 }
 
+// What holds all through the search for the substitutes of `query[from..to]`. The edges so far are
+// different ones that the rules allow, at the weights that were recorded, and their rules are used.
+spec fn Thesaurus.is_searching(
+  self,
+  query: [Text],
+  from: Size,
+  to: Size,
+  agenda: Agenda,
+  edges: [Edge],
+  seen: Set<Phrase>,
+  weights: SpecMap<Phrase, F64>,
+) -> Bool {
+  from < to <= query.size
+    and agenda.is_for(self)
+    and agenda.original == query[from..to]
+    and (every edge in edges { edge.replaces(from, to, self, query) })
+    and records(weights, seen, edges, agenda.original)
+    and are_distinct(edges)
+    and (every edge in edges { seen.has(edge.words) and edge.words != query[from..to] })
+    and agenda.has_followed(self, weights)
+}
+
 proof fn beats_is_an_order(chains: [Chain]) { claim is_strict_weak_order(chains, Chain.beats) }
 
 // A chain's rule is done with once all of its phrases have been seen.
