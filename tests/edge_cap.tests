@@ -1,20 +1,8 @@
 import sim
 import synonyms { Cap, Chaining, Graph, Phrase, PhraseList, Rule, Thesaurus, TooManyEdges, words }
+import ./helpers { shop_phrases, shop_rules, thesaurus_of }
 
-fn shop() -> Thesaurus {
-  rules: List<Rule> = [
-    Rule.two_way(["couch", "sofa"]),
-    Rule.two_way(["puppy", "dog"]),
-    Rule.one_way("hot dog", ["frankfurter"], 0.75),
-    Rule.one_way("sofa bed", ["futon"], 0.75),
-  ]
-
-  Thesaurus.new(rules, listed: PhraseList.new([
-    words("sofa bed"),
-    words("hot dog"),
-    words("bed frame"),
-  ]))
-}
+fn shop() -> Thesaurus { thesaurus_of(shop_rules, shop_phrases) }
 
 fn edges_of(graph: Graph) -> List<Text> {
   var lines = List<Text>()

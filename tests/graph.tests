@@ -1,4 +1,5 @@
 import synonyms { Chaining, Graph, InvalidRule, Rule, Thesaurus, words }
+import ./helpers { graph_of }
 
 // Lists each edge that isn't an original word, as "from-to words weight rules".
 fn substitutes(graph: Graph) -> List<Text> {
@@ -25,7 +26,7 @@ test "the first bad rule is refused, by its position" {
 }
 
 test "each node's first edge is the query's own word" {
-  graph = Thesaurus.new([Rule.one_way("red couch", ["divan"])]).expand(words("red couch"))
+  graph = graph_of("red couch", [Rule.one_way("red couch", ["divan"])])
   for node, word in graph.query {
     edge = graph.edges_from(node)[0]
     expect edge.is_original() and edge.rules().is_empty()
@@ -49,7 +50,7 @@ test "a two-way rule runs from each phrase to the others" {
 }
 
 test "a two-way rule of one phrase is accepted, and adds no edge" {
-  expect Thesaurus.new([Rule.two_way(["couch"])]).expand(words("couch")).edge_count() == 1
+  expect graph_of("couch", [Rule.two_way(["couch"])]).edge_count() == 1
 }
 
 test "phrases that overlap or nest all get edges" {

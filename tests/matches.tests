@@ -1,6 +1,7 @@
-import synonyms { Graph, Match, Part, Rule, Thesaurus, words }
+// Matching all of a document, with no extra words and no listed phrases.
 
-fn graph_of(rules: [Rule], query: Str) -> Graph { Thesaurus.new(rules).expand(words(query)) }
+import synonyms { Graph, Match, Part, Rule, words }
+import ./helpers { graph_of }
 
 fn score(graph: Graph, document: Str) -> F64? { graph.match_whole(words(document))?.score }
 
@@ -28,25 +29,25 @@ test "a match says which words stand for which, and by which rules" {
     rules: [1, 0],
   }
 
-  expect graph_of(rules, "red couch").match_whole(words("red sofa bed"))
+  expect graph_of("red couch", rules).match_whole(words("red sofa bed"))
     == Match { start: 0, end: 3, score: 0.25, parts: [red, sofa_bed] }
 }
 
 test "couch reads as sofa bed only if the owner says so" {
-  expect score(graph_of([Rule.two_way(["couch", "sofa"])], "couch"), "sofa bed") is none
-  expect score(graph_of([Rule.one_way("sofa bed", ["couch"])], "couch"), "sofa bed") is none
-  expect score(graph_of([Rule.one_way("couch", ["sofa bed"])], "couch"), "sofa bed") == 1.0
+  expect score(graph_of("couch", [Rule.two_way(["couch", "sofa"])]), "sofa bed") is none
+  expect score(graph_of("couch", [Rule.one_way("sofa bed", ["couch"])]), "sofa bed") is none
+  expect score(graph_of("couch", [Rule.one_way("couch", ["sofa bed"])]), "sofa bed") == 1.0
 }
 
 test "halves of different synonyms don't match" {
-  graph = graph_of([Rule.two_way(["new york", "big apple", "empire city"])], "new york")
+  graph = graph_of("new york", [Rule.two_way(["new york", "big apple", "empire city"])])
   expect score(graph, each("new york", "big apple", "empire city")) == 1.0
   expect score(graph, each("big york", "new apple", "big city", "empire apple", "big")) is none
 }
 
 test "either of two overlapping phrases can be replaced, but not both at once" {
   rules = [Rule.one_way("new york", ["ny"], 0.5), Rule.one_way("york times", ["yt"], 0.25)]
-  graph = graph_of(rules, "new york times")
+  graph = graph_of("new york times", rules)
   expect score(graph, "ny times") == 0.5 and score(graph, "new yt") == 0.25
   expect score(graph, each("ny yt", "ny york times", "ny")) is none
 }
@@ -54,29 +55,29 @@ test "either of two overlapping phrases can be replaced, but not both at once" {
 test "weights multiply along a reading, and the best reading of the same words wins" {
   rules = [Rule.one_way("red", ["ruby"], 0.5), Rule.one_way("couch", ["sofa"], 0.5)]
   for (weight, best) in [(0.125, 0.25), (0.75, 0.75)] {
-    graph = graph_of(rules + [Rule.one_way("red couch", ["ruby sofa"], weight)], "red couch")
+    graph = graph_of("red couch", rules + [Rule.one_way("red couch", ["ruby sofa"], weight)])
     expect score(graph, "ruby sofa") == best
   }
 }
 
 test "the original wording beats substitutes that spell the same words at full weight" {
   rules = [Rule.one_way("a", ["a b"]), Rule.one_way("b c", ["c"])]
-  found = graph_of(rules, "a b c").match_whole(words("a b c")) else panic("it's the query")
+  found = graph_of("a b c", rules).match_whole(words("a b c")) else panic("it's the query")
   expect found.score == 1.0 and found.parts.map(part => part.words) == [["a"], ["b"], ["c"]]
 }
 
 test "the only reading of an empty query is empty" {
-  graph = graph_of([], "")
+  graph = graph_of("")
   expect graph.match_whole([]) == Match { start: 0, end: 0, score: 1.0, parts: [] }
-  expect score(graph, "couch") is none and score(graph_of([], "couch"), "") is none
+  expect score(graph, "couch") is none and score(graph_of("couch"), "") is none
 }
 
 test "a document that can be read in a vast number of ways is matched quickly" {
-  graph = graph_of([Rule.one_way("ha", ["ha ha"], 0.5)], "ha ".repeat(100))
+  graph = graph_of("ha ".repeat(100), [Rule.one_way("ha", ["ha ha"], 0.5)])
   expect score(graph, "ha ".repeat(150)) == 0.5.powi(50)
   expect score(graph, "ha ".repeat(201)) is none
 }
 
 test "a reading still matches when its score is too small for a float" {
-  expect score(graph_of([Rule.one_way("a", ["b"], 1e-200)], "a a"), "b b") == 0.0
+  expect score(graph_of("a a", [Rule.one_way("a", ["b"], 1e-200)]), "b b") == 0.0
 }

@@ -1,15 +1,15 @@
 import random
-import synonyms { Allowance, PhraseList, Rule, Thesaurus, prose_words, strict, words }
+import synonyms { Allowance, Rule, prose_words, strict, words }
+import ./helpers { Outline, outline, thesaurus_of }
 
-fn best(
+fn best_in_prose(
   query: Str,
   document: Str,
   allowance: Allowance = strict,
   rules: [Rule] = [Rule.two_way(["couch", "sofa"])],
-) -> (Int, Int, F64)? {
-  thesaurus = Thesaurus.new(rules, listed: PhraseList.new([words("sofa bed")]))
-  found = try thesaurus.expand(prose_words(query)).find_best(prose_words(document), allowance)
-  (found.start, found.end, found.score)
+) -> Outline? {
+  graph = thesaurus_of(rules, listed: ["sofa bed"]).expand(prose_words(query))
+  graph.find_best(prose_words(document), allowance).map(outline)
 }
 
 test "each mark at either end of a word is a token, and those inside it stay" {
@@ -30,31 +30,31 @@ test "words still leaves punctuation on, and so do rules" {
 }
 
 test "punctuation neither hides a listed phrase nor a match" {
-  expect best("couch", "cheap sofa bed, red") is none
-  expect best("couch", "red sofa.") == (1, 2, 1.0)
-  expect best("couch", "red\u{a0}sofa") == (1, 2, 1.0)
+  expect best_in_prose("couch", "cheap sofa bed, red") is none
+  expect best_in_prose("couch", "red sofa.") == (1, 2, 1.0)
+  expect best_in_prose("couch", "red\u{a0}sofa") == (1, 2, 1.0)
 }
 
 test "a full stop can be a barrier" {
   loose = Allowance.new(5, weight: 0.5, barriers: ["."])
-  expect best("red couch", "red chair. Blue sofa", loose) is none
-  expect best("red couch", "red leather sofa.", loose) == (0, 3, 0.5)
+  expect best_in_prose("red couch", "red chair. Blue sofa", loose) is none
+  expect best_in_prose("red couch", "red leather sofa.", loose) == (0, 3, 0.5)
 }
 
 test "any other mark is an extra word, and a full stop bars even after an abbreviation" {
-  expect best("red couch", "red, couch") is none
+  expect best_in_prose("red couch", "red, couch") is none
 
   loose = Allowance.new(3, weight: 0.5, barriers: ["."])
-  expect best("red couch", "red, couch", loose) == (0, 3, 0.5)
-  expect best("red couch", "red chair! Blue sofa", loose) == (0, 5, 0.125)
-  expect best("red couch", "red 3.5 ft sofa", loose) == (0, 4, 0.25)
-  expect best("red couch", "red 3 ft. sofa", loose) is none
+  expect best_in_prose("red couch", "red, couch", loose) == (0, 3, 0.5)
+  expect best_in_prose("red couch", "red chair! Blue sofa", loose) == (0, 5, 0.125)
+  expect best_in_prose("red couch", "red 3.5 ft sofa", loose) == (0, 4, 0.25)
+  expect best_in_prose("red couch", "red 3 ft. sofa", loose) is none
 }
 
 test "a rule with a mark has to be split as prose too" {
-  expect best("saint", "st. louis", rules: [Rule.one_way("saint", ["st."])]) is none
+  expect best_in_prose("saint", "st. louis", rules: [Rule.one_way("saint", ["st."])]) is none
   split = Rule { from: [prose_words("saint")], to: [prose_words("st.")] }
-  expect best("saint", "st. louis", rules: [split]) == (0, 2, 1.0)
+  expect best_in_prose("saint", "st. louis", rules: [split]) == (0, 2, 1.0)
 }
 
 const marks: List<Text> = [".", ",", ";", ":", "!", "?", "(", ")", `"`]

@@ -47,16 +47,16 @@ test "any other weight is refused" {
   expect Rule.two_way(["couch", "sofa"], weight).problem() == :weight_out_of_range
 }
 
-fn refusal_of(rule: Rule) -> Text {
+fn refusal_of_rule(rule: Rule) -> Text {
   _ = Thesaurus.new([rule]) catch refusal { return "{refusal}" }
   panic("the rule was accepted")
 }
 
 test "several faults are refused for an empty side, then an empty phrase, and then the weight" {
-  expect refusal_of(Rule.one_way("", [], 2.0))
+  expect refusal_of_rule(Rule.one_way("", [], 2.0))
     == "synonym rule 0 is invalid: each side needs at least one phrase"
-  expect refusal_of(Rule.one_way("", ["sofa"], 2.0))
+  expect refusal_of_rule(Rule.one_way("", ["sofa"], 2.0))
     == "synonym rule 0 is invalid: each phrase needs at least one word"
-  expect refusal_of(Rule.one_way("couch", ["sofa"], 2.0))
+  expect refusal_of_rule(Rule.one_way("couch", ["sofa"], 2.0))
     == "synonym rule 0 is invalid: the weight has to be above 0 and at most 1"
 }
