@@ -19,25 +19,20 @@ test "a list may be empty, or have a phrase twice" {
   _ = PhraseList.new([words("hot dog"), words("hot dog")])
 }
 
-test "a refusal says which phrase is too short" {
-  expect "{ShortPhrase { phrase: 1, words: ["sofa"] }}"
-    == "listed phrase 1 needs at least 2 tokens, but has 1 token: \"sofa\""
-}
-
 fn refusal_of(phrases: [Phrase]) -> Text {
   _ = PhraseList.new(phrases) catch refusal { return "{refusal}" }
   panic("the list was accepted")
 }
 
-test "a refusal says how many tokens the phrase has" {
-  expect refusal_of([words("hot dog"), ["sofa bed"]])
-    == "listed phrase 1 needs at least 2 tokens, but has 1 token: \"sofa bed\""
-  expect refusal_of([words("hot dog"), []])
-    == "listed phrase 1 needs at least 2 tokens, but has 0 tokens"
-}
-
-test "whatever a token holds, a refusal counts it as one" (token: Text, position: u8) {
-  phrases = List.filled_by(position, _ => words("hot dog")) + [[token]]
-  expect refusal_of(phrases).starts_with("listed phrase {position} ")
-  expect refusal_of(phrases).contains("has 1 token")
+test "a refusal gives the phrase's position, and counts its tokens whatever they hold" (
+  any_token: Text,
+  any_position: u8,
+) {
+  token: Text = each("sofa", "sofa bed", any_token)
+  position = each(1, any_position)
+  earlier = List.filled_by(position, _ => words("hot dog"))
+  expect refusal_of(earlier + [[token]])
+    == "listed phrase {position} needs at least 2 tokens, but has 1 token: \"{token}\""
+  expect refusal_of(earlier + [[]])
+    == "listed phrase {position} needs at least 2 tokens, but has 0 tokens"
 }
