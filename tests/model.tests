@@ -2,7 +2,9 @@
 // from the spec, the README and NOTES.md, and calls nothing in the package.
 
 import random
-import synonyms { Allowance, Chaining, Match, PhraseList, Rule, Thesaurus, TooManyEdges, strict }
+import synonyms {
+  Allowance, Chaining, Graph, Match, PhraseList, Rule, Thesaurus, TooManyEdges, strict,
+}
 
 // One of the query's words, or a whole substitute, which stands for `query[from..to]`.
 type Piece { words: List<Text>, weight: F64, from: Int, to: Int, is_substitute: Bool }
@@ -93,11 +95,11 @@ fn model_readings(rules: [Rule], chaining: Chaining, query: [Text]) -> List<Read
   readings
 }
 
-type Outline { start: Int, end: Int, score: F64, extras: Int, substitutions: Int }
+type Summary { start: Int, end: Int, score: F64, extras: Int, substitutions: Int }
 
 // A match, the positions of the words that its parts hold, and those of the query's words that an
 // extra word comes just before.
-type Layout { outline: Outline, held: List<Int> = [], after_extras: List<Int> = [] }
+type Layout { summary: Summary, held: List<Int> = [], after_extras: List<Int> = [] }
 
 // Whether the words that are held include some of a listed phrase's, but not all, anywhere that it
 // stands in the document.
@@ -131,13 +133,13 @@ fn is_inside_a_phrase(at: Int, query: [Text], listed: [List<Text>]) -> Bool {
 }
 
 // Leaves out the false hits. What was typed, with nothing between, is never one.
-fn model_kept(layouts: [Layout], document: [Text], listed: [List<Text>]) -> List<Outline> {
+fn model_kept(layouts: [Layout], document: [Text], listed: [List<Text>]) -> List<Summary> {
   layouts
     .filter(
-      layout => (layout.outline.substitutions == 0 and layout.outline.extras == 0)
+      layout => (layout.summary.substitutions == 0 and layout.summary.extras == 0)
         or not holds_a_piece(layout.held, document, listed)
     )
-    .map(layout => layout.outline)
+    .map(layout => layout.summary)
 }
 
 // Lists every way to go on from `so_far` by laying the pieces on the document, with any extra words
@@ -151,24 +153,24 @@ fn model_layouts(
   edit scores: List<F64>,
 ) -> List<Layout> {
   piece = pieces[0]
-  start = so_far.outline.end
+  start = so_far.summary.end
   end = start + piece.words.size
   if end > document.size or document[start..end] != piece.words { return [] }
   var next = copy so_far
-  next.outline.end = end
-  next.outline.score *= piece.weight
-  scores.push_unique(next.outline.score)
+  next.summary.end = end
+  next.summary.score *= piece.weight
+  scores.push_unique(next.summary.score)
   for at in start..end { next.held.push(at) }
   if pieces.size == 1 { return [next] }
 
   var layouts = model_layouts(pieces[1..], document, terms, next, edit scores)
   next.after_extras.push(piece.to)
   for word in document[end..] {
-    if next.outline.extras == terms.limit or terms.barriers.has(word) { break }
-    next.outline.end += 1
-    next.outline.extras += 1
-    next.outline.score *= terms.weight_of(word)
-    scores.push_unique(next.outline.score)
+    if next.summary.extras == terms.limit or terms.barriers.has(word) { break }
+    next.summary.end += 1
+    next.summary.extras += 1
+    next.summary.score *= terms.weight_of(word)
+    scores.push_unique(next.summary.score)
     layouts.append(model_layouts(pieces[1..], document, terms, next, edit scores))
   }
 
@@ -195,9 +197,9 @@ fn model_matches(
 
     for start in 0..document.size {
       substitutions = reading.substitutions
-      empty = Outline { start, end: start, score: 1.0, extras: 0, substitutions }
+      empty = Summary { start, end: start, score: 1.0, extras: 0, substitutions }
       matches.append(
-        model_layouts(reading.pieces, document, terms, Layout { outline: empty }, edit scores)
+        model_layouts(reading.pieces, document, terms, Layout { summary: empty }, edit scores)
       )
     }
   }
@@ -205,22 +207,22 @@ fn model_matches(
   matches.filter(layout => not layout.after_extras.any(at => is_inside_a_phrase(at, query, listed)))
 }
 
-fn model_best(matches: [Outline]) -> Outline? {
+fn model_best(matches: [Summary]) -> Summary? {
   matches.min_by(
     found => (-found.score, found.extras, found.substitutions, found.start, -found.end)
   )
 }
 
-fn outline(found: Match) -> Outline {
+fn summary(found: Match) -> Summary {
   substitutions = found.parts.count(part => not part.rules.is_empty())
   extras = found.extras.size
-  Outline { start: found.start, end: found.end, score: found.score, extras, substitutions }
+  Summary { start: found.start, end: found.end, score: found.score, extras, substitutions }
 }
 
 // Checks a match against the model's for the same stretch.
-fn expect_outline(found: Match, expected: Outline, may_tie: Bool) {
-  expect Outline { ..outline(found), substitutions: expected.substitutions } == expected
-  expect outline(found) == expected or may_tie
+fn expect_summary(found: Match, expected: Summary, may_tie: Bool) {
+  expect Summary { ..summary(found), substitutions: expected.substitutions } == expected
+  expect summary(found) == expected or may_tie
 }
 
 // Checks that the rules in `ids` lead from `original` to `words`, have that weight, and are the
@@ -370,6 +372,17 @@ fn spelling(edit rng: random.Rng, reading: Reading, is_loose: Bool) -> List<Text
   spelled
 }
 
+// Most documents are noise around a reading, since noise alone seldom matches a long query.
+fn random_document(edit rng: random.Rng, readings: [Reading], is_loose: Bool) -> List<Text> {
+  planted = if rng.below(4) == 0 {
+    List<Text>()
+  } else {
+    spelling(edit rng, readings[rng.below(readings.size)], is_loose)
+  }
+
+  random_words(edit rng, 3) + planted + random_words(edit rng, 3)
+}
+
 // Where a list's phrases come from.
 type Listing = no_list | from_document | from_query
 
@@ -386,27 +399,30 @@ fn random_list(edit rng: random.Rng, text: [Text]) -> List<List<Text>> {
   })
 }
 
-// Returns the model's best match for each stretch. Only a loose search may have extra words.
-fn compare_with_model(
-  seed: u64,
+// One search, with every way that the model finds to lay a reading on its document.
+type Case {
+  thesaurus: Thesaurus,
+  listed: List<List<Text>>,
+  query: List<Text>,
+  document: List<Text>,
+  terms: Terms,
+  allowance: Allowance,
+  layouts: List<Layout>,
+  may_tie: Bool,
+}
+
+// Only a loose search may have extra words.
+fn random_case(
+  edit rng: random.Rng,
   chaining: Chaining,
   weights: Weights,
   is_loose: Bool,
-  listing: Listing = :no_list,
-) -> List<Outline> {
-  var rng = random.new(seed)
+  listing: Listing,
+) -> Case {
   rules = List.filled_by(rng.below(6), _ => random_rule(edit rng, weights))
   query = random_words(edit rng, 4)
   readings = model_readings(rules, chaining, query)
-
-  // Most documents are noise around a reading, since noise alone seldom matches a long query.
-  planted = if rng.below(4) == 0 {
-    List<Text>()
-  } else {
-    spelling(edit rng, readings[rng.below(readings.size)], is_loose)
-  }
-
-  document = random_words(edit rng, 3) + planted + random_words(edit rng, 3)
+  document = random_document(edit rng, readings, is_loose)
   terms = if is_loose { random_terms(edit rng, weights) } else { Terms {} }
   allowance = if is_loose {
     Allowance.new(terms.limit, terms.weight, terms.free, terms.barriers)
@@ -414,71 +430,99 @@ fn compare_with_model(
     strict
   }
 
-  var scores_on_the_way = List<F64>()
   listed: List<List<Text>> = match listing {
     :no_list => []
     :from_document => random_list(edit rng, document)
     :from_query => random_list(edit rng, query)
   }
 
+  var scores_on_the_way = List<F64>()
   layouts = model_matches(readings, query, document, terms, listed, edit scores_on_the_way)
-  matches = model_kept(layouts, document, listed)
   may_tie = may_round_to_a_tie(scores_on_the_way)
-
   thesaurus = Thesaurus.new(rules, chaining, PhraseList.new(listed))
-  graph = thesaurus.expand(query)
-  var expected = List<Outline>()
-  for start in 0..document.size {
-    for end in start + 1..=document.size {
-      stretch = document[start..end]
-      if model_best(matches.filter(found => found.start == start and found.end == end))
-          is some(found) {
-        expected.push(found)
-      }
+  Case { thesaurus, listed, query, document, terms, allowance, layouts, may_tie }
+}
 
-      // As a whole document, the stretch has only the listed phrases that lie within it.
-      spanning =
-        layouts.filter(layout => layout.outline.start == start and layout.outline.end == end)
-      within = spanning.map(layout => Layout { ..layout, held: layout.held.map(at => at - start) })
-      if model_best(model_kept(within, stretch, listed)) is some(found) {
-        whole = graph.match_whole(stretch, allowance) else panic("the model reads {stretch}")
-        expect_outline(whole, Outline { ..found, start: 0, end: stretch.size }, may_tie)
-        expect_true_parts(whole, thesaurus, query, stretch, terms)
-        expect_no_piece(whole, query, stretch, listed)
-      } else {
-        expect graph.match_whole(stretch, allowance) is none
-      }
+fn Case.layouts_of(self, start: Int, end: Int) -> List<Layout> {
+  @layouts.filter(layout => layout.summary.start == start and layout.summary.end == end)
+}
+
+// The model's best match for each stretch that has one, by start and then end.
+fn Case.model_all(self) -> List<Summary> {
+  var all = List<Summary>()
+  for start in 0..@document.size {
+    for end in start + 1..=@document.size {
+      kept = model_kept(@layouts_of(start, end), @document, @listed)
+      if model_best(kept) is some(found) { all.push(found) }
     }
   }
 
-  all = graph.find_all(document, allowance)
+  all
+}
+
+// Checks a match that was found in `text`, which is the document or a stretch of it.
+fn Case.expect_true_account(self, found: Match, text: [Text]) {
+  expect_true_parts(found, @thesaurus, @query, text, @terms)
+  expect_no_piece(found, @query, text, @listed)
+}
+
+fn Case.check_match_whole(self, graph: Graph, start: Int, end: Int) {
+  // As a whole document, the stretch has only the listed phrases that lie within it.
+  stretch = @document[start..end]
+  within = @layouts_of(start, end)
+    .map(layout => Layout { ..layout, held: layout.held.map(at => at - start) })
+  if model_best(model_kept(within, stretch, @listed)) is some(found) {
+    whole = graph.match_whole(stretch, @allowance) else panic("the model reads {stretch}")
+    expect_summary(whole, Summary { ..found, start: 0, end: stretch.size }, @may_tie)
+    @expect_true_account(whole, stretch)
+  } else {
+    expect graph.match_whole(stretch, @allowance) is none
+  }
+}
+
+fn Case.check_find_all(self, graph: Graph, expected: [Summary], cap: Int) {
+  all = graph.find_all(@document, @allowance)
   expect all.size == expected.size
   for i, found in all {
-    expect_outline(found, expected[i], may_tie)
-    expect_true_parts(found, thesaurus, query, document, terms)
-    expect_no_piece(found, query, document, listed)
+    expect_summary(found, expected[i], @may_tie)
+    @expect_true_account(found, @document)
   }
 
-  cap = rng.below(all.size + 2)
-  expect graph.find_all(document, allowance, cap) == all.first_items(cap)
+  expect graph.find_all(@document, @allowance, cap) == all.first_items(cap)
+  if @terms.limit == 0 { expect all == graph.find_all(@document) }
+}
 
-  best = graph.find_best(document, allowance)
-  winner = model_best(matches)
+fn Case.check_find_best(self, graph: Graph) {
+  best = graph.find_best(@document, @allowance)
+  winner = model_best(model_kept(@layouts, @document, @listed))
   expect best?.score == winner?.score and best?.extras.size == winner?.extras
-  expect best.map(outline) == winner or may_tie
-  if best is some(found) {
-    expect_true_parts(found, thesaurus, query, document, terms)
-    expect_no_piece(found, query, document, listed)
+  expect best.map(summary) == winner or @may_tie
+  if best is some(found) { @expect_true_account(found, @document) }
+  if @terms.limit == 0 { expect best == graph.find_best(@document) }
+}
+
+// Checks all three searches on a random case, and returns the model's best match for each stretch.
+fn compare_with_model(
+  seed: u64,
+  chaining: Chaining,
+  weights: Weights,
+  is_loose: Bool,
+  listing: Listing = :no_list,
+) -> List<Summary> {
+  var rng = random.new(seed)
+  case = random_case(edit rng, chaining, weights, is_loose, listing)
+  graph = case.thesaurus.expand(case.query)
+  for start in 0..case.document.size {
+    for end in start + 1..=case.document.size { case.check_match_whole(graph, start, end) }
   }
 
-  if terms.limit == 0 {
-    expect best == graph.find_best(document) and all == graph.find_all(document)
-  }
-
+  expected = case.model_all()
+  case.check_find_all(graph, expected, cap: rng.below(expected.size + 2))
+  case.check_find_best(graph)
   expected
 }
 
-test "the package agrees with the model" (seed: u64, chaining: Chaining, weights: Weights) {
+test "the searches agree with the model" (seed: u64, chaining: Chaining, weights: Weights) {
   _ = compare_with_model(
     seed,
     chaining,
@@ -488,7 +532,7 @@ test "the package agrees with the model" (seed: u64, chaining: Chaining, weights
   )
 }
 
-test "it agrees on a fixed set of cases, which have plenty of substitutes" {
+test "strict searches agree with the model on fixed cases that have plenty of substitutes" {
   chaining = each(Chaining.all)
   weights = each(Weights.all)
   var substituted = 0
@@ -500,7 +544,7 @@ test "it agrees on a fixed set of cases, which have plenty of substitutes" {
   expect substituted > 500
 }
 
-test "it agrees on a fixed set of loose searches, which mix substitutes and extra words" {
+test "loose searches agree with the model on fixed cases that mix substitutes and extra words" {
   chaining = each(Chaining.all)
   weights = each(Weights.all)
   var mixed = 0
@@ -512,7 +556,7 @@ test "it agrees on a fixed set of loose searches, which mix substitutes and extr
   expect mixed > 500
 }
 
-test "it agrees on a fixed set of searches whose lists lose stretches and lower scores" {
+test "searches agree with the model on fixed cases whose lists lose stretches and lower scores" {
   weights = each(Weights.all)
   listing: Listing = each(:from_document, :from_query)
   var lost = 0, lowered = 0
@@ -583,7 +627,7 @@ test "a graph has each word and each substitute once, by its best chain" (
   _ = compare_graph_with_model(seed, chaining, weights, has_list: each(false, true))
 }
 
-test "so do a fixed set of graphs, which have plenty of chains" {
+test "graphs agree with the model on fixed cases that have plenty of chains" {
   weights = each(Weights.all)
   var chained = 0
   for seed in 0..500 {
@@ -594,7 +638,7 @@ test "so do a fixed set of graphs, which have plenty of chains" {
   expect chained > 2_000
 }
 
-test "so do a fixed set of graphs whose lists rule some chains out, and leave others" {
+test "graphs agree with the model on fixed cases whose lists rule out only some chains" {
   var unlisted = 0, kept = 0
   for seed in 0..1_000 {
     unlisted += compare_graph_with_model(u64(seed), :chained, :exact)
