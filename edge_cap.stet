@@ -42,12 +42,12 @@ fn Thesaurus.fits(self, query: [Text], max_edges: Cap) -> Bool {
 
   if query.size > max_edges { return false }
 
-  joints = @listed.find_joints(query)
+  query_joints = @listed.find_joints(query)
   var room: Cap = max_edges - query.size
   for from in 0..query.size {
     invariant @has_counted(query, from, [], max_edges - room)
 
-    sizes = @replaceable_sizes(query, joints, from)
+    sizes = @replaceable_sizes(query, query_joints, from)
     for i, size in sizes {
       invariant @has_counted(query, from, sizes[..i], max_edges - room)
 
@@ -70,7 +70,7 @@ fn Thesaurus.fits(self, query: [Text], max_edges: Cap) -> Bool {
 // for them all before it has one edge. A count needs no weights, so this takes a rule at a time.
 fn Thesaurus.count_substitutes(self, query: [Text], from: Size, to: Size, room: Cap) -> Size? {
   require from < to <= query.size
-  proved require not @listed.is_cut_by(query, from, to)
+  proved require not @listed.is_cut_in_query(query, from, to)
 
   claim if result is some(count) { count <= room }
   claim every graph: Graph {

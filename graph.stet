@@ -31,7 +31,7 @@ pub fn Edge.is_original(self) -> Bool { @chain is none }
 pub spec fn Edge.follows(self, thesaurus: Thesaurus, query: [Text]) -> Bool {
   @from < @to <= query.size
     and thesaurus.allows(steps_of(@chain), query[@from..@to], @words, @weight)
-    and (@chain is none or not thesaurus.listed.is_cut_by(query, @from, @to))
+    and (@chain is none or not thesaurus.listed.is_cut_in_query(query, @from, @to))
 }
 
 spec fn Edge.replaces(self, from: Int, to: Int, thesaurus: Thesaurus, query: [Text]) -> Bool {
@@ -73,9 +73,9 @@ pub type Graph {
   pub readonly query: Phrase,
   nodes: List<Node>,
   listed: PhraseList,
-  joints: Joints,  // The nodes that are inside a listed phrase, where no extra word may lie.
+  query_joints: Joints,  // The nodes that are inside a listed phrase, where no extra word may lie.
 }
-  claim @nodes.size == @query.size and @joints.are_for(@listed, @query)
+  claim @nodes.size == @query.size and @query_joints.are_for(@listed, @query)
   claim every at, node in @nodes { node.is_at(at, @query) }
 
 // Whether the node's edges leave from `at` and stay inside the query, and the first is its word.

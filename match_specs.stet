@@ -88,7 +88,7 @@ pub spec fn Match.holds(self, at: Int) -> Bool {
 
 // Whether the match's parts hold some of a listed phrase's words, but not all, at any place where
 // that phrase stands in the document.
-pub spec fn Match.takes_a_piece(self, listed: PhraseList, document: [Text]) -> Bool {
+pub spec fn Match.takes_a_document_piece(self, listed: PhraseList, document: [Text]) -> Bool {
   opaque
   any start: Int, end: Int, held: Int, left: Int {
     listed.stands_at(document, start, end)
@@ -99,14 +99,15 @@ pub spec fn Match.takes_a_piece(self, listed: PhraseList, document: [Text]) -> B
   }
 }
 
-// Whether the list lets the match stand. The query's own wording always may.
-pub spec fn Match.respects(self, listed: PhraseList, document: [Text]) -> Bool {
-  @is_as_typed() or not @takes_a_piece(listed, document)
+// Whether the listed phrases in the document let the match stand. The query's own wording always
+// may.
+pub spec fn Match.respects_document_phrases(self, listed: PhraseList, document: [Text]) -> Bool {
+  @is_as_typed() or not @takes_a_document_piece(listed, document)
 }
 
 // Whether `query[from..to]` has some of a listed phrase's words, but not all, at any place where
 // that phrase stands in the query.
-pub spec fn PhraseList.is_cut_by(self, query: [Text], from: Int, to: Int) -> Bool {
+pub spec fn PhraseList.is_cut_in_query(self, query: [Text], from: Int, to: Int) -> Bool {
   opaque
   any start: Int, end: Int {
     @stands_at(query, start, end) and start < to and from < end and (start < from or to < end)
@@ -120,14 +121,14 @@ pub spec fn PhraseList.has_joint(self, text: [Text], gap: Int) -> Bool {
 }
 
 // Whether no substitute stands for just a piece of a listed phrase in the query.
-pub spec fn Match.replaces_no_piece(self, listed: PhraseList, query: [Text]) -> Bool {
+pub spec fn Match.replaces_no_query_piece(self, listed: PhraseList, query: [Text]) -> Bool {
   every part in @parts {
-    part.rules.is_empty() or not listed.is_cut_by(query, part.query_start, part.query_end)
+    part.rules.is_empty() or not listed.is_cut_in_query(query, part.query_start, part.query_end)
   }
 }
 
 // Whether no extra word lies between two words of a listed phrase in the query.
-pub spec fn Match.opens_no_joint(self, listed: PhraseList, query: [Text]) -> Bool {
+pub spec fn Match.opens_no_query_joint(self, listed: PhraseList, query: [Text]) -> Bool {
   every k in 1..@parts.size {
     if listed.has_joint(query, @parts[k].query_start) { @parts[k - 1].end == @parts[k].start }
   }
@@ -205,7 +206,8 @@ pub spec fn Graph.has_part(self, part: Part) -> Bool {
 pub spec fn Thesaurus.allows_part(self, part: Part, query: [Text]) -> Bool {
   part.query_start < part.query_end <= query.size
     and @allows(part.rules, query[part.query_start..part.query_end], part.words, part.weight)
-    and (part.rules.is_empty() or not @listed.is_cut_by(query, part.query_start, part.query_end))
+    and (part.rules.is_empty()
+      or not @listed.is_cut_in_query(query, part.query_start, part.query_end))
 }
 
 // Whether the graph has an edge that's at least as good as the part, for the same words.
@@ -228,8 +230,8 @@ spec fn has_edge_for(edges: [Edge], part: Part) -> Bool {
 pub spec fn Graph.accepts(self, document: [Text], allowance: Allowance, found: Match) -> Bool {
   found.lines_up(@query, document)
     and found.keeps_to(allowance)
-    and found.respects(@listed, document)
-    and found.opens_no_joint(@listed, @query)
+    and found.respects_document_phrases(@listed, document)
+    and found.opens_no_query_joint(@listed, @query)
     and found.score == found.score_after(found.parts.size, found.extras.size)
     and every part in found.parts { @has_part(part) }
 }
@@ -238,8 +240,8 @@ pub spec fn Graph.accepts(self, document: [Text], allowance: Allowance, found: M
 pub spec fn Graph.covers(self, document: [Text], allowance: Allowance, found: Match) -> Bool {
   found.lines_up(@query, document)
     and found.keeps_to(allowance)
-    and found.respects(@listed, document)
-    and found.opens_no_joint(@listed, @query)
+    and found.respects_document_phrases(@listed, document)
+    and found.opens_no_query_joint(@listed, @query)
     and found.score == found.score_after(found.parts.size, found.extras.size)
     and every part in found.parts { @offers(part) }
 }
@@ -256,9 +258,9 @@ pub spec fn Match.is_reading(
 ) -> Bool {
   @lines_up(query, document)
     and @keeps_to(allowance)
-    and @respects(thesaurus.listed, document)
-    and @replaces_no_piece(thesaurus.listed, query)
-    and @opens_no_joint(thesaurus.listed, query)
+    and @respects_document_phrases(thesaurus.listed, document)
+    and @replaces_no_query_piece(thesaurus.listed, query)
+    and @opens_no_query_joint(thesaurus.listed, query)
     and @score == @score_after(@parts.size, @extras.size)
     and every part in @parts {
       thesaurus.allows(part.rules, part.original, part.words, part.weight)

@@ -37,8 +37,8 @@ pub fn Graph.match_whole(self, document: [Text], allowance: Allowance = strict) 
     }
   }
 
-  joints = @listed.find_joints(document)
-  var walk = Walk.new(self, document, allowance, joints)
+  document_joints = @listed.find_joints(document)
+  var walk = Walk.new(self, document, allowance, document_joints)
   walk.start_at(0)
   for at in 0..document.size {
     invariant walk.misses_nothing(at)
@@ -64,8 +64,8 @@ pub fn Graph.find_best(self, document: [Text], allowance: Allowance = strict) ->
 
   if @query.is_empty() { return none }
 
-  joints = @listed.find_joints(document)
-  var walk = Walk.new(self, document, allowance, joints)
+  document_joints = @listed.find_joints(document)
+  var walk = Walk.new(self, document, allowance, document_joints)
   var best: Trail? = none
   proof readings_start_with_an_edge(self, document, allowance)
   for at in 0..document.size + 1 {
@@ -109,7 +109,7 @@ pub fn Graph.find_all(
 
   if max_matches == 0 { return [] }
 
-  joints = @listed.find_joints(document)
+  document_joints = @listed.find_joints(document)
   var matches = List<Match>()
   proof readings_start_with_an_edge(self, document, allowance)
   for start, word in document {
@@ -124,7 +124,9 @@ pub fn Graph.find_all(
     }
 
     if @may_start_with(word) {
-      matches.append(@find_from(document, allowance, joints, start, max_matches - matches.size))
+      matches.append(
+        @find_from(document, allowance, document_joints, start, max_matches - matches.size)
+      )
       if matches.size == max_matches { break }
     }
   }
@@ -139,12 +141,12 @@ fn Graph.find_from(
   self,
   document: [Text],
   allowance: Allowance,
-  joints: Joints,
+  document_joints: Joints,
   start: Size,
   room: Cap,
 ) -> List<Match> {
   proved require start <= document.size and not @query.is_empty()
-  proved require joints.are_for(@listed, document)
+  proved require document_joints.are_for(@listed, document)
 
   claim every found in result {
     @accepts(document, allowance, found) and found.start == start
@@ -158,7 +160,7 @@ fn Graph.find_from(
   }
 
   var matches = List<Match>()
-  var walk = Walk.new(self, document, allowance, joints)
+  var walk = Walk.new(self, document, allowance, document_joints)
   walk.start_at(start)
   proof readings_start_with_an_edge(self, document, allowance)
   for at in start..document.size + 1 {

@@ -17,7 +17,7 @@ pub proof fn edges_are_justified(thesaurus: Thesaurus, query: [Text], node: Size
       and node < edge.to <= query.size
       and thesaurus.allows(edge.rules(), query[node..edge.to], edge.words, edge.weight)
       and edge.is_original() == edge.rules().is_empty()
-      and (edge.is_original() or not thesaurus.listed.is_cut_by(query, node, edge.to))
+      and (edge.is_original() or not thesaurus.listed.is_cut_in_query(query, node, edge.to))
   }
 }
 
@@ -381,22 +381,22 @@ pub proof fn listing_hides_nothing_else(
   require identical(plain.rules, listing.rules), plain.chaining == listing.chaining
 
   claim every before in plain.expand(query).find_all(document, allowance) {
-    before.takes_a_piece(listing.listed, document)
-      or not before.replaces_no_piece(listing.listed, query)
-      or not before.opens_no_joint(listing.listed, query)
+    before.takes_a_document_piece(listing.listed, document)
+      or not before.replaces_no_query_piece(listing.listed, query)
+      or not before.opens_no_query_joint(listing.listed, query)
       or has_match_for(listing.expand(query).find_all(document, allowance), before)
   }
 
   prove every before in plain.expand(query).find_all(document, allowance) {
-    before.takes_a_piece(listing.listed, document)
-      or not before.replaces_no_piece(listing.listed, query)
-      or not before.opens_no_joint(listing.listed, query)
+    before.takes_a_document_piece(listing.listed, document)
+      or not before.replaces_no_query_piece(listing.listed, query)
+      or not before.opens_no_query_joint(listing.listed, query)
       or has_match_for(listing.expand(query).find_all(document, allowance), before)
   } by {
     matches_are_justified(plain, query, document, allowance)
-    if not before.takes_a_piece(listing.listed, document)
-        and before.replaces_no_piece(listing.listed, query)
-        and before.opens_no_joint(listing.listed, query) {
+    if not before.takes_a_document_piece(listing.listed, document)
+        and before.replaces_no_query_piece(listing.listed, query)
+        and before.opens_no_query_joint(listing.listed, query) {
       no_reading_is_missed(listing, query, document, allowance, before)
     }
   }
@@ -405,8 +405,8 @@ pub proof fn listing_hides_nothing_else(
 // So with an empty list, a reading is just what it would be if there were no lists.
 pub proof fn an_empty_list_leaves_nothing_out(found: Match, query: [Text], document: [Text]) {
   claim every listed in [nothing_listed, PhraseList.new([])] {
-    found.respects(listed, document)
-      and found.replaces_no_piece(listed, query)
-      and found.opens_no_joint(listed, query)
+    found.respects_document_phrases(listed, document)
+      and found.replaces_no_query_piece(listed, query)
+      and found.opens_no_query_joint(listed, query)
   }
 }

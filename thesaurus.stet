@@ -91,13 +91,13 @@ pub fn Thesaurus.expand(self, query: [Text]) -> Graph {
     if @allows_part(part, query) { result.offers(part) }
   }
 
-  joints = @listed.find_joints(query)
+  query_joints = @listed.find_joints(query)
   var nodes = List<Node>()
   for from, word in query {
     invariant every at, node in nodes { @has_all_edges(node.edges, query, at) }
 
     var edges: List<Edge> = [Edge { from, to: from + 1, words: [word], weight: 1.0, chain: none }]
-    sizes = @replaceable_sizes(query, joints, from)
+    sizes = @replaceable_sizes(query, query_joints, from)
     for i, size in sizes {
       // The edges are the query's word, and all the substitutes of each phrase that's done.
       invariant every done in sizes[..i] { @has_all_substitutes(edges, query, from, from + done) }
@@ -112,26 +112,26 @@ pub fn Thesaurus.expand(self, query: [Text]) -> Graph {
     nodes.push(Node.new(edges))
   }
 
-  Graph { query, nodes, listed: @listed, joints }
+  Graph { query, nodes, listed: @listed, query_joints }
 }
 
 // Returns the size of each run of the query's words that begins at `from` and may be replaced.
 inline fn Thesaurus.replaceable_sizes(
   self,
   query: [Text],
-  joints: Joints,
+  query_joints: Joints,
   from: Size,
 ) -> List<Size> {
-  proved require from < query.size and joints.are_for(@listed, query)
+  proved require from < query.size and query_joints.are_for(@listed, query)
 
   claim every size in result { @may_replace(query, from, from + size) }
   claim @has_replaceable_sizes(result, query, from) and has_no_repeats(result)
 
   // A substitute that begins or ends at a joint would stand for a piece of a listed phrase.
   proof cuts_only_at_joints(@listed, query, from)
-  if joints.has(from) { return [] }
+  if query_joints.has(from) { return [] }
   var sizes = @triggers.prefix_sizes(query[from..])
-  if not joints.is_empty() { sizes.retain(size => not joints.has(from + size)) }
+  if not query_joints.is_empty() { sizes.retain(size => not query_joints.has(from + size)) }
   sizes
 }
 
@@ -139,7 +139,7 @@ inline fn Thesaurus.replaceable_sizes(
 spec fn Thesaurus.may_replace(self, query: [Text], from: Int, to: Int) -> Bool {
   0 <= from < to <= query.size
     and not @triggers.get(query[from..to]).is_empty()
-    and not @listed.is_cut_by(query, from, to)
+    and not @listed.is_cut_in_query(query, from, to)
 }
 
 spec fn Thesaurus.has_replaceable_sizes(self, sizes: [Size], query: [Text], from: Int) -> Bool {
@@ -157,7 +157,7 @@ spec fn Thesaurus.has_replaceable_sizes(self, sizes: [Size], query: [Text], from
 // this search can't. Make any change to which phrases are reached there too.
 fn Thesaurus.substitutes(self, query: [Text], from: Size, to: Size) -> List<Edge> {
   require from < to <= query.size
-  proved require not @listed.is_cut_by(query, from, to)
+  proved require not @listed.is_cut_in_query(query, from, to)
 
   claim every edge in result { edge.replaces(from, to, self, query) }
   claim @has_all_substitutes(result, query, from, to)

@@ -16,9 +16,10 @@ type Trail {
   claim @substitutions > 0 or @extras > 0 or @score == 1.0
   claim @substitutions <= @end
 
-// What a trail may take next, so as to keep listed phrases whole. At a joint it has to go on as it
-// came, by a `part` after a part, and by an `extra` word after one of those. A trail that starts at
-// a joint has already taken a piece, so it's only a match if every step is the query's `own_word`.
+// What a trail may take next, so as to keep the document's listed phrases whole. At a joint it has
+// to go on as it came, by a `part` after a part, and by an `extra` word after one of those. A trail
+// that starts at a joint has already taken a piece, so it's only a match if every step is the
+// query's `own_word`.
 type Next = anything | part | extra | own_word
 
 fn Next.allows_edge(self, edge: Edge) -> Bool {
@@ -85,19 +86,19 @@ spec fn Trail.may_end(self, graph: Graph, document: [Text]) -> Bool {
   @is_as_typed() or not graph.listed.has_joint(document, @end)
 }
 
-fn Trail.empty(at: Size, joints: Joints) -> Trail {
-  next: Next = if joints.has(at) { :own_word } else { :anything }
+fn Trail.empty(at: Size, document_joints: Joints) -> Trail {
+  next: Next = if document_joints.has(at) { :own_word } else { :anything }
   Trail { start: at, end: at, node: 0, score: 1.0, extras: 0, substitutions: 0, next, last: none }
 }
 
 // The trail that goes on from `before` by an edge, which is at position `id` in its node.
-fn Trail.after(before: Frozen<Trail>, id: Size, edge: Edge, joints: Joints) -> Trail {
+fn Trail.after(before: Frozen<Trail>, id: Size, edge: Edge, document_joints: Joints) -> Trail {
   proved require before.end + edge.words.size <= 1 << 48
 
   claim result.end == before.end + edge.words.size and result.node == edge.to
   claim result.score == before.score * edge.weight and result.extras == before.extras
   claim result.substitutions == before.substitutions + Int(edge.chain is not none)
-  claim result.next == before.next.after_part(joints.has(result.end))
+  claim result.next == before.next.after_part(document_joints.has(result.end))
 
   end = before.end + edge.words.size
   Trail {
@@ -107,13 +108,13 @@ fn Trail.after(before: Frozen<Trail>, id: Size, edge: Edge, joints: Joints) -> T
     score: before.score * edge.weight,
     extras: before.extras,
     substitutions: before.substitutions + Int(not edge.is_original()),
-    next: before.next.after_part(joints.has(end)),
+    next: before.next.after_part(document_joints.has(end)),
     last: Step { before, move: :edge(id) },
   }
 }
 
 // The trail that goes on from `before` by taking the next word as an extra one.
-fn Trail.after_extra(before: Frozen<Trail>, weight: Score, joints: Joints) -> Trail {
+fn Trail.after_extra(before: Frozen<Trail>, weight: Score, document_joints: Joints) -> Trail {
   proved require before.end < 1 << 48 and before.extras < max_limit
 
   Trail {
@@ -123,7 +124,7 @@ fn Trail.after_extra(before: Frozen<Trail>, weight: Score, joints: Joints) -> Tr
     score: before.score * weight,
     extras: before.extras + 1,
     substitutions: before.substitutions,
-    next: Next.after_extra(joints.has(before.end + 1)),
+    next: Next.after_extra(document_joints.has(before.end + 1)),
     last: Step { before, move: :extra(weight) },
   }
 }
@@ -162,13 +163,13 @@ type Walk {
   graph: read Graph,
   document: [Text],
   allowance: read Allowance,
-  joints: read Joints,
+  document_joints: read Joints,
   trails: Map<Size, Map<State, Frozen<Trail>>> = Map(),
 
   // The positions that `start_at` has been given, which only claims read.
   starts: ProofOnly<SpecSet<Size>> = proof_only(SpecSet<Size>()),
 }
-  claim @joints.are_for(@graph.listed, @document)
+  claim @document_joints.are_for(@graph.listed, @document)
   claim every end, rivals in @trails {
     every state, trail in rivals {
       trail.end == end
@@ -191,10 +192,10 @@ spec fn Walk.may_return(self, trail: Trail, at: Int) -> Bool {
 }
 
 // A walk finds nothing until it's given somewhere to start.
-fn Walk.new(graph: Graph, document: [Text], allowance: Allowance, joints: Joints) -> Walk {
-  proved require joints.are_for(graph.listed, document)
+fn Walk.new(graph: Graph, document: [Text], allowance: Allowance, document_joints: Joints) -> Walk {
+  proved require document_joints.are_for(graph.listed, document)
 
-  Walk { graph, document, allowance, joints }
+  Walk { graph, document, allowance, document_joints }
 }
 
 // Looks for the readings that start at `at`, as well as those that are under way. Call it just
@@ -206,7 +207,7 @@ inline fn Walk.start_at(edit self, at: Size) {
 
   spec before = self
   @starts = proof_only(@starts.with_key(at))
-  @offer(Trail.empty(at, @joints))
+  @offer(Trail.empty(at, @document_joints))
   proof starting_misses_nothing(before, self, at)
 }
 
@@ -278,7 +279,7 @@ fn Walk.advance(edit self, at: Size) -> Trail? {
   // To end at a joint takes a piece of a phrase, which only the query's own wording may do. That
   // beats every other trail, so it's the one that was kept.
   best = try finished
-  if @joints.has(at) and not best.is_as_typed() { return none }
+  if @document_joints.has(at) and not best.is_as_typed() { return none }
   best.value
 }
 
@@ -290,10 +291,10 @@ fn Walk.pass_over(edit self, trail: Frozen<Trail>) {
   claim @keeps_up_with(old self, -1) and @has_passed_over(trail.value)
 
   if trail.extras >= @allowance.limit or trail.node == 0 or not trail.next.allows_extra() { return }
-  if @graph.joints.has(trail.node) { return }
+  if @graph.query_joints.has(trail.node) { return }
   word = @document.get(trail.end) else return
   weight = @allowance.weigh(word) else return
-  @offer(Trail.after_extra(trail, weight, @joints))
+  @offer(Trail.after_extra(trail, weight, @document_joints))
 }
 
 // Offers a longer trail for each edge that it may take, and whose words all come next.
@@ -318,7 +319,7 @@ fn Walk.extend(edit self, trail: Frozen<Trail>) {
       invariant every done in ids[..j] { @has_taken(trail.value, node.edges[done]) }
 
       edge = node.edges[id]
-      if trail.next.allows_edge(edge) { @offer(Trail.after(trail, id, edge, @joints)) }
+      if trail.next.allows_edge(edge) { @offer(Trail.after(trail, id, edge, @document_joints)) }
     }
   }
 

@@ -53,10 +53,10 @@ spec fn Walk.has_trail(self, end: Int, node: Int, standing: Standing) -> Bool {
     and trail.standing().is_as_good_as(standing)
 }
 
-spec fn Walk.has_joint(self, gap: Int) -> Bool { @graph.listed.has_joint(@document, gap) }
+spec fn Walk.has_document_joint(self, gap: Int) -> Bool { @graph.listed.has_joint(@document, gap) }
 
 spec fn Walk.has_started(self, at: Int) -> Bool {
-  next: Next = if @has_joint(at) { :own_word } else { :anything }
+  next: Next = if @has_document_joint(at) { :own_word } else { :anything }
   @has_trail(at, 0, Standing { score: 1.0, extras: 0, is_as_typed: true, next })
 }
 
@@ -77,7 +77,7 @@ spec fn Walk.has_taken(self, trail: Trail, edge: Edge) -> Bool {
       score: trail.score * edge.weight,
       extras: trail.extras,
       is_as_typed: trail.is_as_typed() and edge.chain is none,
-      next: trail.next.after_part(@has_joint(end)),
+      next: trail.next.after_part(@has_document_joint(end)),
     })
   }
 }
@@ -100,7 +100,7 @@ spec fn Walk.has_passed_over(self, trail: Trail) -> Bool {
       score: trail.score * weight,
       extras: trail.extras + 1,
       is_as_typed: false,
-      next: Next.after_extra(@has_joint(trail.end + 1)),
+      next: Next.after_extra(@has_document_joint(trail.end + 1)),
     })
   }
 }
@@ -166,7 +166,7 @@ proof fn stays_on_track(before: Walk, after: Walk, found: Match, at: Int) {
     before.has_trail(at, before.graph.query.size, found.standing())
   }
 
-  claim found.is_as_typed() or found.parts.is_empty() or not after.has_joint(found.end)
+  claim found.is_as_typed() or found.parts.is_empty() or not after.has_document_joint(found.end)
 
   ends_outside_phrases(found, after.graph.query, after.graph.listed, after.document)
 
@@ -243,7 +243,9 @@ proof fn takes_the_extra_word(before: Walk, after: Walk, found: Match, k: Int, j
   prove extra.quotes(after.document) and after.allowance.permits(extra.word, extra.weight)
   next = found.next_after(k, j - 1, after.graph.listed, after.document)
   may_take_the_extra_word(found, after.graph.query, after.graph.listed, after.document, k, j)
-  extra_word_is_at_no_joint(found, after.graph.query, after.graph.listed, after.document, k, j)
+  extra_word_is_at_no_query_joint(
+    found, after.graph.query, after.graph.listed, after.document, k, j,
+  )
   trail = before.trail_at(extra.position, node, j - 1, next) else return
   prove trail.next == next
   prove trail.end == extra.position and trail.node == node and trail.extras == j - 1
@@ -253,7 +255,7 @@ proof fn takes_the_extra_word(before: Walk, after: Walk, found: Match, k: Int, j
     score: trail.score * extra.weight,
     extras: j,
     is_as_typed: false,
-    next: Next.after_extra(after.has_joint(trail.end + 1)),
+    next: Next.after_extra(after.has_document_joint(trail.end + 1)),
   })
 
   product_keeps_order(trail.score, found.score_after(k, j - 1), extra.weight)

@@ -101,7 +101,7 @@ proof fn each_phrase_has_an_edge(
   to: Size,
   reached: Set<Phrase>,
 ) {
-  require from < to <= query.size, not thesaurus.listed.is_cut_by(query, from, to)
+  require from < to <= query.size, not thesaurus.listed.is_cut_in_query(query, from, to)
   require thesaurus.reaches_all(query[from..to], reached)
 
   claim every graph: Graph {
@@ -129,7 +129,7 @@ proof fn has_an_edge(
   most: Int,
 ) {
   require graph.is_expansion(thesaurus, graph.query)
-  require from < to <= graph.query.size, not thesaurus.listed.is_cut_by(graph.query, from, to)
+  require from < to <= graph.query.size, not thesaurus.listed.is_cut_in_query(graph.query, from, to)
   require thesaurus.reaches(graph.query[from..to], phrase, most), phrase != graph.query[from..to]
 
   claim any edge in graph.substitutes_at(from) { edge.to == to and edge.words == phrase }

@@ -105,7 +105,7 @@ proof fn retraced_match_is_accepted(
 
   marks_line_up(found, marks, parts, extras, 0)
   if not trail.is_as_typed() {
-    joined_parts_take_no_piece(found, empty, parts, graph.listed, document)
+    joined_parts_take_no_document_piece(found, empty, parts, graph.listed, document)
   }
 }
 

@@ -3,20 +3,21 @@
 
 part of synonyms
 
-spec fn Joints.are_for(self, listed: PhraseList, document: [Text]) -> Bool {
-  every gap: Int { @has(gap) == listed.has_joint(document, gap) }
+// The text is a document or a query, here and in the next two.
+spec fn Joints.are_for(self, listed: PhraseList, text: [Text]) -> Bool {
+  every gap: Int { @has(gap) == listed.has_joint(text, gap) }
 }
 
-spec fn PhraseList.marks_only_joints(self, document: [Text], is_joint: [Bool]) -> Bool {
+spec fn PhraseList.marks_only_joints(self, text: [Text], is_joint: [Bool]) -> Bool {
   every gap in 0..is_joint.size {
-    if is_joint[gap] { @has_joint(document, gap) }
+    if is_joint[gap] { @has_joint(text, gap) }
   }
 }
 
 // Whether the joints of every phrase that begins at `start` are marked.
-spec fn PhraseList.marks_all_from(self, document: [Text], is_joint: [Bool], start: Int) -> Bool {
+spec fn PhraseList.marks_all_from(self, text: [Text], is_joint: [Bool], start: Int) -> Bool {
   every end: Int {
-    if @stands_at(document, start, end) {
+    if @stands_at(text, start, end) {
       end <= is_joint.size and every gap in start + 1..end { is_joint[gap] }
     }
   }
@@ -39,7 +40,7 @@ spec fn Trail.is_joined_to(self, parts: [Part], listed: PhraseList, document: [T
     }
 }
 
-proof fn joined_parts_take_no_piece(
+proof fn joined_parts_take_no_document_piece(
   found: Match,
   empty: Trail,
   parts: [Part],
@@ -49,7 +50,7 @@ proof fn joined_parts_take_no_piece(
   require identical(found.parts, parts.reversed()), every part in parts { part.start < part.end }
   require empty.is_joined_to(parts, listed, document), empty.next is :anything
 
-  claim not found.takes_a_piece(listed, document)
+  claim not found.takes_a_document_piece(listed, document)
 
   // The match holds both sides of each joint or neither, and a phrase's words are linked by joints.
   prove every gap: Size {
@@ -105,7 +106,7 @@ spec fn Match.next_after(self, k: Int, j: Int, listed: PhraseList, document: [Te
 }
 
 proof fn ends_outside_phrases(found: Match, query: [Text], listed: PhraseList, document: [Text]) {
-  require found.lines_up(query, document), found.respects(listed, document)
+  require found.lines_up(query, document), found.respects_document_phrases(listed, document)
 
   claim found.is_as_typed()
     or not (listed.has_joint(document, found.start) or listed.has_joint(document, found.end))
@@ -126,7 +127,7 @@ proof fn may_take_the_part(
   k: Int,
   j: Int,
 ) {
-  require found.lines_up(query, document), found.respects(listed, document)
+  require found.lines_up(query, document), found.respects_document_phrases(listed, document)
   require k > 0, found.is_unbroken(k, j), not found.ends_with_extra(k, j)
 
   spec next = found.next_after(k - 1, j, listed, document)
@@ -151,7 +152,7 @@ proof fn may_take_the_extra_word(
   k: Int,
   j: Int,
 ) {
-  require found.lines_up(query, document), found.respects(listed, document)
+  require found.lines_up(query, document), found.respects_document_phrases(listed, document)
   require found.is_unbroken(k, j), found.ends_with_extra(k, j)
 
   claim found.next_after(k, j - 1, listed, document).allows_extra()

@@ -61,7 +61,7 @@ proof fn stays_in_a_row(
   first: Int,
   n: Int,
 ) {
-  require found.lines_up(query, document), found.opens_no_joint(listed, query)
+  require found.lines_up(query, document), found.opens_no_query_joint(listed, query)
   require listed.stands_at(query, start, end), 0 <= n < end - start
   require 0 <= first < found.parts.size, found.parts[first].query_start == start
   require every part in found.parts {
@@ -84,13 +84,13 @@ proof fn stays_in_a_row(
 proof fn cuts_only_at_joints(listed: PhraseList, query: [Text], from: Int) {
   claim every to: Int {
     if from < to {
-      listed.is_cut_by(query, from, to)
+      listed.is_cut_in_query(query, from, to)
         == (listed.has_joint(query, from) or listed.has_joint(query, to))
     }
   }
 }
 
-proof fn extra_word_is_at_no_joint(
+proof fn extra_word_is_at_no_query_joint(
   found: Match,
   query: [Text],
   listed: PhraseList,
@@ -98,14 +98,14 @@ proof fn extra_word_is_at_no_joint(
   k: Int,
   j: Int,
 ) {
-  require found.lines_up(query, document), found.opens_no_joint(listed, query)
+  require found.lines_up(query, document), found.opens_no_query_joint(listed, query)
   require found.is_unbroken(k, j), found.ends_with_extra(k, j)
   decreases j
 
   claim not listed.has_joint(query, found.query_boundary(k))
 
   if found.ends_with_extra(k, j - 1) {
-    extra_word_is_at_no_joint(found, query, listed, document, k, j - 1)
+    extra_word_is_at_no_query_joint(found, query, listed, document, k, j - 1)
   } else {
     // This extra word comes straight after a part, so the next part can't.
     prove found.holds(found.parts[k].start)

@@ -1,4 +1,4 @@
-// Listed phrases that stand in a document. Those in the query are in typed_phrases.tests.
+// Listed phrases that stand in a document. Those in the query are in query_phrases.tests.
 
 import synonyms { Rule, Thesaurus, words }
 import ./helpers { best, extra_positions, graph_of, outline, shop_phrases, up_to }

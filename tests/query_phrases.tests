@@ -1,4 +1,4 @@
-// Listed phrases that stand in the query. Those in a document are in listed.tests.
+// Listed phrases that stand in the query. Those in a document are in document_phrases.tests.
 
 import synonyms { Rule, words }
 import ./helpers { best, graph_of, outline, shop_phrases, shop_rules, up_to }
