@@ -224,31 +224,37 @@ spec fn has_edge_for(edges: [Edge], part: Part) -> Bool {
   }
 }
 
-// Whether the match is a path through the graph that spells its stretch of the document, apart from
-// extra words that the allowance permits, respects the list, and has the score of that path and
-// those words.
+// Whether the match is right, if its parts are. It spells its stretch of the document, keeps to the
+// allowance, breaks up no listed phrase by where its words lie, and has the score that they give.
+pub spec fn Match.is_well_formed(
+  self,
+  listed: PhraseList,
+  query: [Text],
+  document: [Text],
+  allowance: Allowance,
+) -> Bool {
+  @lines_up(query, document)
+    and @keeps_to(allowance)
+    and @respects_document_phrases(listed, document)
+    and @opens_no_query_joint(listed, query)
+    and @score == @score_after(@parts.size, @extras.size)
+}
+
+// Whether the match is a path through the graph, so that a search may return it.
 pub spec fn Graph.accepts(self, document: [Text], allowance: Allowance, found: Match) -> Bool {
-  found.lines_up(@query, document)
-    and found.keeps_to(allowance)
-    and found.respects_document_phrases(@listed, document)
-    and found.opens_no_query_joint(@listed, @query)
-    and found.score == found.score_after(found.parts.size, found.extras.size)
+  found.is_well_formed(@listed, @query, document, allowance)
     and every part in found.parts { @has_part(part) }
 }
 
-// The same, except that a part may weigh less than its edge, as one by a weaker chain does.
+// The same, except that a part may weigh less than its edge, as one by a weaker chain does. A
+// search has to do at least as well as any such match.
 pub spec fn Graph.covers(self, document: [Text], allowance: Allowance, found: Match) -> Bool {
-  found.lines_up(@query, document)
-    and found.keeps_to(allowance)
-    and found.respects_document_phrases(@listed, document)
-    and found.opens_no_query_joint(@listed, @query)
-    and found.score == found.score_after(found.parts.size, found.extras.size)
+  found.is_well_formed(@listed, @query, document, allowance)
     and every part in found.parts { @offers(part) }
 }
 
-// Whether the match is a reading of the query by the thesaurus's rules, within the allowance,
-// respecting the list and with that reading's score. This is what a match means, with no mention of
-// a graph.
+// Whether the match is a reading of the query by the thesaurus's rules. This is what a match means,
+// with no mention of a graph.
 pub spec fn Match.is_reading(
   self,
   thesaurus: Thesaurus,
@@ -256,12 +262,8 @@ pub spec fn Match.is_reading(
   document: [Text],
   allowance: Allowance,
 ) -> Bool {
-  @lines_up(query, document)
-    and @keeps_to(allowance)
-    and @respects_document_phrases(thesaurus.listed, document)
+  @is_well_formed(thesaurus.listed, query, document, allowance)
     and @replaces_no_query_piece(thesaurus.listed, query)
-    and @opens_no_query_joint(thesaurus.listed, query)
-    and @score == @score_after(@parts.size, @extras.size)
     and every part in @parts {
       thesaurus.allows(part.rules, part.original, part.words, part.weight)
     }
