@@ -19,7 +19,7 @@ type Agenda {
       and @source(chain.rule) == weight_after(chain.previous)
   }
   claim every id: Size {
-    if @used_rules.has(id) { @level <= @source(id) <= 1.0 } else { @source(id) == -1.0 }
+    if @used_rules.has(id) { @level <= @source(id) <= 1.0 } else { @source(id) == no_chain }
   }
 
 // Adds the chain that follows `previous` by a rule, unless that rule has been used.

@@ -8,7 +8,7 @@ type Chain { previous: Frozen<Chain>?, rule: Size, length: Size, weight: Score }
   claim @length == steps_of(@previous).size + 1
 
 fn Chain.new(take previous: Frozen<Chain>?, rule: Size, weight: Score) -> Chain {
-  proved require steps_of(previous).size < 1 << 48
+  proved require steps_of(previous).size < list_capacity
 
   claim result.rule == rule and identical(result.previous, old previous)
   claim result.weight == weight_after(old previous) * weight

@@ -90,7 +90,7 @@ fn Thesaurus.count_substitutes(self, query: [Text], from: Size, to: Size, room: 
     invariant 0 <= done <= reached.size <= room + 1
     invariant @reaches_all(query[from..to], reached)
     invariant @has_used_rules_for(reached.keys()[..done], used_rules)
-    invariant @has_reached_answers(used_rules, reached, -1)
+    invariant @has_reached_answers(used_rules, reached, except: none)
     decreases room + 1 - done
 
     source = copy reached.key_at(done)
@@ -100,14 +100,14 @@ fn Thesaurus.count_substitutes(self, query: [Text], from: Size, to: Size, room: 
       invariant before.keys().is_prefix_of(reached.keys()) and reached.size <= room + 1
       invariant @reaches_all(query[from..to], reached)
       invariant @has_used_rules_for(before.keys()[..done], used_rules)
-      invariant @has_reached_answers(used_rules, reached, -1)
+      invariant @has_reached_answers(used_rules, reached, except: none)
       invariant every earlier in ids[..i] { used_rules.has(earlier) }
 
       if not used_rules.add(id) { continue }
       for k, phrase in @rules[id].to {
         invariant before.keys().is_prefix_of(reached.keys()) and reached.size <= room + 1
         invariant @reaches_all(query[from..to], reached)
-        invariant @has_reached_answers(used_rules, reached, id)
+        invariant @has_reached_answers(used_rules, reached, except: id)
         invariant every earlier in @rules[id].to[..k] { reached.has(earlier) }
 
         proof reaches_one_more(self, query[from..to], source, done, id, phrase)

@@ -13,4 +13,4 @@ import ./phrase_index { PhraseIndex, has_no_repeats }
 part rules, prose, phrase_list, chains, agenda, thesaurus, graph, allowance, walk, matches
 part explain, edge_cap, match_specs
 part proofs/weights, proofs/complete, proofs/best, proofs/explained, proofs/extras, proofs/original
-part proofs/joints, proofs/typed, proofs/counted, proofs/first
+part proofs/joints, proofs/typed, proofs/counted, proofs/first, proofs/capacities

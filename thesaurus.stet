@@ -171,7 +171,7 @@ fn Thesaurus.substitutes(self, query: [Text], from: Size, to: Size) -> List<Edge
   spec var weights = SpecMap<Phrase, F64>().with_entry(agenda.original, 1.0)
   while agenda.next() is some(best) {
     invariant @is_searching(query, from, to, agenda, edges, seen, weights)
-    invariant agenda.has_delivered(@rules, weights, -1)
+    invariant agenda.has_delivered(@rules, weights, except: none)
     decreases agenda.work_left(@rules)
 
     proof pigeonhole_in_range(agenda.used_rules.keys(), id => id, 0, @rules.size)
@@ -180,7 +180,7 @@ fn Thesaurus.substitutes(self, query: [Text], from: Size, to: Size) -> List<Edge
     for i, phrase in @rules[chain.rule].to {
       invariant @is_searching(query, from, to, agenda, edges, seen, weights)
       invariant agenda.work_left(@rules) == work and agenda.may_follow(chain)
-      invariant agenda.has_delivered(@rules, weights, chain.rule)
+      invariant agenda.has_delivered(@rules, weights, except: chain.rule)
       invariant agenda.source(chain.rule) == weight_after(chain.previous)
       invariant every k in 0..i { weights.has(@rules[chain.rule].to[k]) }
 

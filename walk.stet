@@ -93,7 +93,7 @@ fn Trail.empty(at: Size, document_joints: Joints) -> Trail {
 
 // The trail that goes on from `before` by an edge, which is at position `id` in its node.
 fn Trail.after(before: Frozen<Trail>, id: Size, edge: Edge, document_joints: Joints) -> Trail {
-  proved require before.end + edge.words.size <= 1 << 48
+  proved require before.end + edge.words.size <= list_capacity
 
   claim result.end == before.end + edge.words.size and result.node == edge.to
   claim result.score == before.score * edge.weight and result.extras == before.extras
@@ -115,7 +115,7 @@ fn Trail.after(before: Frozen<Trail>, id: Size, edge: Edge, document_joints: Joi
 
 // The trail that goes on from `before` by taking the next word as an extra one.
 fn Trail.after_extra(before: Frozen<Trail>, weight: Score, document_joints: Joints) -> Trail {
-  proved require before.end < 1 << 48 and before.extras < max_limit
+  proved require before.end < list_capacity and before.extras < max_limit
 
   Trail {
     start: before.start,
@@ -145,12 +145,15 @@ fn Trail.beats(self, other: Trail) -> Bool {
 // that trail later. The three are packed into one number, which is quicker to look up.
 type State = Int
 
-// Nothing goes on from the last node, so all the trails that reach it share one state.
+// Nothing goes on from the last node, so all the trails that reach it share one state. No other
+// state is negative.
+const at_last_node: State = -1
+
 fn Graph.state_at(self, node: Size, extras: ExtraCount, next: Next) -> State {
   proved require node <= @query.size
 
   if node == @query.size {
-    -1
+    at_last_node
   } else {
     (node * (max_limit + 1) + extras) * Next.all.size + Int(next)
   }
@@ -242,7 +245,7 @@ inline fn Walk.step(edit self, at: Size) -> Trail? {
 fn Walk.offer(edit self, take trail: Trail) {
   proved require @may_keep(trail)
 
-  claim @keeps_up_with(old self, -1)
+  claim @keeps_up_with(old self)
     and @has_trail(old trail.end, old trail.node, (old trail).standing())
 
   state = @graph.state_at(trail.node, trail.extras, trail.next)
@@ -265,9 +268,9 @@ fn Walk.advance(edit self, at: Size) -> Trail? {
   claim @has_advanced(old self, at)
 
   var arrived = try @trails.swap_remove(at)
-  finished = arrived.swap_remove(@graph.state_at(@graph.query.size, 0, :anything))
+  finished = arrived.swap_remove(at_last_node)
   for _, trail in arrived {
-    invariant @keeps_up_with(old self, at)
+    invariant @keeps_up_after(old self, at)
     invariant every state, done in arrived {
       _rest.has(state) or (@has_extended(done.value) and @has_passed_over(done.value))
     }
@@ -288,7 +291,7 @@ fn Walk.advance(edit self, at: Size) -> Trail? {
 fn Walk.pass_over(edit self, trail: Frozen<Trail>) {
   proved require @may_keep(trail.value) and trail.node < @graph.nodes.size
 
-  claim @keeps_up_with(old self, -1) and @has_passed_over(trail.value)
+  claim @keeps_up_with(old self) and @has_passed_over(trail.value)
 
   if trail.extras >= @allowance.limit or trail.node == 0 or not trail.next.allows_extra() { return }
   if @graph.query_joints.has(trail.node) { return }
@@ -301,12 +304,12 @@ fn Walk.pass_over(edit self, trail: Frozen<Trail>) {
 fn Walk.extend(edit self, trail: Frozen<Trail>) {
   proved require @may_keep(trail.value) and trail.node < @graph.nodes.size
 
-  claim @keeps_up_with(old self, -1) and @has_extended(trail.value)
+  claim @keeps_up_with(old self) and @has_extended(trail.value)
 
   node = @graph.nodes[trail.node]
   sizes = node.index.prefix_sizes(@document[trail.end..])
   for i, size in sizes {
-    invariant @keeps_up_with(old self, -1)
+    invariant @keeps_up_with(old self)
     invariant every edge in node.edges {
       if sizes[..i].has(edge.words.size) { @has_taken(trail.value, edge) }
     }
@@ -315,7 +318,7 @@ fn Walk.extend(edit self, trail: Frozen<Trail>) {
     ids = node.index.get(@document[trail.end..end])
     spec earlier = self
     for j, id in ids {
-      invariant @keeps_up_with(earlier, -1)
+      invariant @keeps_up_with(earlier)
       invariant every done in ids[..j] { @has_taken(trail.value, node.edges[done]) }
 
       edge = node.edges[id]

@@ -60,8 +60,15 @@ spec fn Walk.has_started(self, at: Int) -> Bool {
   @has_trail(at, 0, Standing { score: 1.0, extras: 0, is_as_typed: true, next })
 }
 
-// Whether the walk is doing at least as well as it was before, at each position after `at`.
-spec fn Walk.keeps_up_with(self, before: Walk, at: Int) -> Bool {
+// Whether the walk is doing at least as well as it was before, at every position.
+spec fn Walk.keeps_up_with(self, before: Walk) -> Bool {
+  every end: Int, node: Int, standing: Standing {
+    if before.has_trail(end, node, standing) { @has_trail(end, node, standing) }
+  }
+}
+
+// The same, at just the positions after `at`.
+spec fn Walk.keeps_up_after(self, before: Walk, at: Int) -> Bool {
   every end: Int, node: Int, standing: Standing {
     if end > at and before.has_trail(end, node, standing) { @has_trail(end, node, standing) }
   }
@@ -107,7 +114,7 @@ spec fn Walk.has_passed_over(self, trail: Trail) -> Bool {
 
 // Whether `before` has become this walk by taking every step it can from the trails at `at`.
 spec fn Walk.has_advanced(self, before: Walk, at: Int) -> Bool {
-  @keeps_up_with(before, at)
+  @keeps_up_after(before, at)
     and if before.trails.get(at) is some(rivals) {
       every _, trail in rivals { @has_extended(trail.value) and @has_passed_over(trail.value) }
     }
@@ -308,7 +315,7 @@ proof fn starting_misses_nothing(before: Walk, after: Walk, at: Size) {
   require identical(before.graph, after.graph), before.document == after.document
   require identical(before.allowance, after.allowance),
     identical(after.starts, before.starts.with_key(at))
-  require before.misses_nothing(at), after.keeps_up_with(before, -1), after.has_started(at)
+  require before.misses_nothing(at), after.keeps_up_with(before), after.has_started(at)
 
   claim after.misses_nothing(at)
 

@@ -27,8 +27,12 @@ spec fn Thesaurus.has_all_substitutes(
   }
 }
 
-// The weight of the chain that a rule was added to, or -1 if it hasn't been used.
-spec fn Agenda.source(self, id: Size) -> F64 { @sources.get(id) else -1.0 }
+// Stands in for the weight of a chain where there's none. It's lighter than any that's real, so a
+// lower bound on a weight also says that the chain exists.
+const no_chain = -1.0
+
+// The weight of the chain that a rule was added to, if it has been used.
+spec fn Agenda.source(self, id: Size) -> F64 { @sources.get(id) else no_chain }
 
 spec fn Agenda.is_waiting(self, id: Size) -> Bool {
   any chain in @chains.items() { chain.rule == id }
@@ -91,15 +95,15 @@ spec fn Agenda.has_followed(self, thesaurus: Thesaurus, weights: SpecMap<Phrase,
   }
 }
 
-// Whether each used rule, apart from `current`, is still waiting or has reached all of its phrases.
+// Whether each used rule, apart from `except`, is still waiting or has reached all of its phrases.
 spec fn Agenda.has_delivered(
   self,
   rules: [Rule],
   weights: SpecMap<Phrase, F64>,
-  current: Int,
+  except: Size?,
 ) -> Bool {
   every id, rule in rules {
-    if @used_rules.has(id) and id != current and not @is_waiting(id) {
+    if @used_rules.has(id) and except != id and not @is_waiting(id) {
       every phrase in rule.to {
         weights.get(phrase) is some(weight) and weight >= @source(id) * rule.weight
       }
@@ -141,10 +145,10 @@ proof fn chain_is_delivered(
   require chain.applies_to(thesaurus, agenda.original), chain.weight == agenda.level
   require agenda.source(chain.rule) == weight_after(chain.previous)
   require agenda.has_followed(thesaurus, weights),
-    agenda.has_delivered(thesaurus.rules, weights, chain.rule)
+    agenda.has_delivered(thesaurus.rules, weights, except: chain.rule)
   require every phrase in thesaurus.rules[chain.rule].to { weights.has(phrase) }
 
-  claim agenda.has_delivered(thesaurus.rules, weights, -1)
+  claim agenda.has_delivered(thesaurus.rules, weights, except: none)
 
   rule = thesaurus.rules[chain.rule]
   product_keeps_order(weight_after(chain.previous), agenda.source(chain.rule), rule.weight)
@@ -163,7 +167,7 @@ proof fn no_substitute_is_missed(
   require from < to <= query.size, agenda.original == query[from..to], agenda.chains.size == 0
   require records(weights, seen, edges, query[from..to]), every edge in edges { edge.to == to }
   require agenda.has_followed(thesaurus, weights),
-    agenda.has_delivered(thesaurus.rules, weights, -1)
+    agenda.has_delivered(thesaurus.rules, weights, except: none)
 
   claim thesaurus.has_all_substitutes(edges, query, from, to)
 
@@ -189,12 +193,12 @@ proof fn every_chain_is_matched(
 ) {
   require agenda.chains.size == 0, weights.get(agenda.original) == 1.0
   require agenda.has_followed(thesaurus, weights),
-    agenda.has_delivered(thesaurus.rules, weights, -1)
+    agenda.has_delivered(thesaurus.rules, weights, except: none)
   require leads(thesaurus.rules, steps, agenda.original, words)
   require thesaurus.chaining is :chained or steps.size <= 1
   decreases steps.size
 
-  claim (weights.get(words) else -1.0) >= weight_of(thesaurus.rules, steps)
+  claim (weights.get(words) else no_chain) >= weight_of(thesaurus.rules, steps)
 
   if steps.last() is some(last) {
     rules = thesaurus.rules

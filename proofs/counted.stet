@@ -57,15 +57,15 @@ spec fn Thesaurus.has_used_rules_for(self, phrases: [Phrase], used_rules: Set<Si
   }
 }
 
-// Whether each used rule, apart from `current`, has reached all of its phrases.
+// Whether each used rule, apart from `except`, has reached all of its phrases.
 spec fn Thesaurus.has_reached_answers(
   self,
   used_rules: Set<Size>,
   reached: Set<Phrase>,
-  current: Int,
+  except: Size?,
 ) -> Bool {
   every id, rule in @rules {
-    if used_rules.has(id) and id != current {
+    if used_rules.has(id) and except != id {
       every phrase in rule.to { reached.has(phrase) }
     }
   }
@@ -79,7 +79,7 @@ proof fn reaches_one_more(
   id: Size,
   next: Phrase,
 ) {
-  require thesaurus.reaches(original, phrase, most), most < 1 << 32
+  require thesaurus.reaches(original, phrase, most), most <= set_capacity
   require thesaurus.chaining is :chained or most == 0
   require thesaurus.triggers.get(phrase).has(id), thesaurus.rules[id].to.has(next)
 
@@ -171,7 +171,7 @@ proof fn each_edge_has_a_phrase(
     reached.keys()[..if thesaurus.chaining is :chained { reached.size } else { 1 }],
     used_rules,
   )
-  require thesaurus.has_reached_answers(used_rules, reached, -1)
+  require thesaurus.has_reached_answers(used_rules, reached, except: none)
 
   claim every graph: Graph {
     if graph.is_expansion(thesaurus, query) { graph.substitute_count(from, to) <= reached.size - 1 }
@@ -203,7 +203,7 @@ proof fn no_chain_leaves(
     reached.keys()[..if thesaurus.chaining is :chained { reached.size } else { 1 }],
     used_rules,
   )
-  require thesaurus.has_reached_answers(used_rules, reached, -1)
+  require thesaurus.has_reached_answers(used_rules, reached, except: none)
   require leads(thesaurus.rules, steps, reached.keys()[0], words)
   require thesaurus.chaining is :chained or steps.size <= 1
   decreases steps.size

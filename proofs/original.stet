@@ -33,7 +33,7 @@ pub proof fn original_is_a_reading(
 
 // The match that takes each of the query's words as it is.
 fn as_typed(query: [Text], start: Size) -> Match {
-  require start + query.size <= 1 << 48
+  require start + query.size <= list_capacity
 
   var parts = List<Part>()
   for k, word in query {

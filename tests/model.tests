@@ -30,7 +30,7 @@ fn model_chains(rules: [Rule], rounds: Int, original: [Text]) -> Map<List<Text>,
       for rule in rules.filter(rule => rule.from.has(phrase)) {
         weight = chain.weight * rule.weight
         for next in rule.to {
-          if weight > (best.get(next)?.weight else -1.0) {
+          if not (best.get(next) is some(rival) and rival.weight >= weight) {
             best[next] = BestChain { weight, length }
           }
         }
