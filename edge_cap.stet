@@ -2,12 +2,6 @@
 
 part of synonyms
 
-// The most edges or matches that a caller will take.
-pub type Cap = Int where it >= 0
-
-// More than memory can hold. It's what `find_all` uses if it isn't given a cap.
-pub const no_cap: Cap = Int.max_value()
-
 pub data TooManyEdges { max_edges: Cap }
 
 TooManyEdges is Shown {

@@ -88,6 +88,9 @@ pub fn Graph.find_best(self, document: [Text], allowance: Allowance = strict) ->
   @explain(document, allowance, try best)
 }
 
+// More matches than memory can hold. It's what `find_all` uses if it isn't given a cap.
+pub const no_cap: Cap = Int.max_value()
+
 // Returns the best reading of each stretch of the document that has one, in order of start and then
 // of end. Matches may overlap. An empty query finds nothing. With a cap, it returns just the first
 // `max_matches` of them, and looks no further.

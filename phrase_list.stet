@@ -48,6 +48,7 @@ pub fn PhraseList.new(phrases: [Phrase]) -> PhraseList fails ShortPhrase {
 
   if phrases.is_empty() { return nothing_listed }
 
+  // An index only has a phrase if some id is filed under it. Which id it is never matters here.
   var index = PhraseIndex.new()
   for id, phrase in phrases {
     if phrase.size < 2 { fail ShortPhrase { phrase: id, words: phrase } }

@@ -24,10 +24,6 @@ Problem is Shown {
   }
 }
 
-// Splits text at ASCII whitespace, for callers that have no tokenizer of their own. For text with
-// punctuation, use `prose_words`.
-pub fn words(text: Str) -> Phrase { text.words().map(word => copy word) }
-
 // A search for `from` also finds each of `to`, but not the other way around. Each phrase is split
 // by `words`.
 pub fn Rule.one_way(from: Str, to: [Str], weight: F64 = 1.0) -> Rule {

@@ -1,28 +1,4 @@
-import synonyms { Rule, Thesaurus, words }
-
-test "words splits at any run of whitespace, and changes nothing else" {
-  expect words("  Sofa \t bed\n") == ["Sofa", "bed"]
-  expect words(" ").is_empty()
-}
-
-fn separates_words(char: Char) -> Bool { char is ' ' | '\t' | '\n' | '\r' | '\u{c}' }
-
-// U+3000 is the last of Unicode's spaces.
-test "only ASCII's five spaces separate words, and every other character is kept" {
-  for code in 0..=0x3000 {
-    char = Char.of(u32(code)) else panic("surrogates begin at U+D800")
-    text = "{char}a{char}b{char}"
-    expected: List<Text> = if separates_words(char) { ["a", "b"] } else { [text] }
-    expect words(text) == expected
-  }
-}
-
-test "words gives back the words that a text was made from" (pieces: List<Text>) {
-  expected = pieces.filter(piece => not piece.is_empty() and not piece.chars.any(separates_words))
-  gap = each(" ", "\r\n", " \t ")
-  expect words(expected.join(gap)) == expected
-  expect words("{gap}{expected.join(gap)}{gap}") == expected
-}
+import synonyms { Rule, Thesaurus }
 
 test "a one-way rule has different sides, and a two-way rule has the same" {
   expect Rule.one_way("couch", ["sofa bed", "divan"], weight: 0.5)

@@ -1,6 +1,10 @@
-// Splits running text into words and punctuation marks.
+// The two ways to split a text into tokens.
 
 part of synonyms
+
+// Splits text at ASCII whitespace, for callers that have no tokenizer of their own. For text with
+// punctuation, use `prose_words`.
+pub fn words(text: Str) -> Phrase { text.words().map(word => copy word) }
 
 const punctuation = ascii_set(`.,;:!?()"`)
 
