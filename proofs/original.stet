@@ -32,22 +32,19 @@ pub proof fn original_is_a_reading(
 }
 
 // The match that takes each of the query's words as it is.
-fn as_typed(query: [Text], start: Size) -> Match {
+spec fn as_typed(query: [Text], start: Size) -> Match {
   require start + query.size <= list_capacity
 
-  var parts = List<Part>()
-  for k, word in query {
-    parts.push(Part {
-      words: [word],
-      start: start + k,
-      end: start + k + 1,
-      original: [word],
-      query_start: k,
-      query_end: k + 1,
-      weight: 1.0,
-      rules: [],
-    })
-  }
+  parts = range_list(0, query.size).map(k => Part {
+    words: [query[k]],
+    start: start + k,
+    end: start + k + 1,
+    original: [query[k]],
+    query_start: k,
+    query_end: k + 1,
+    weight: 1.0,
+    rules: [],
+  })
 
   Match { start, end: start + query.size, score: 1.0, parts }
 }
