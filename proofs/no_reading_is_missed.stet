@@ -353,9 +353,3 @@ proof fn readings_start_with_an_edge(graph: Graph, document: [Text], allowance: 
     parts_move_forward(found, graph.query, document, found.parts.size, found.extras.size)
   }
 }
-
-proof fn product_keeps_order(high: F64, low: F64, weight: Score) {
-  require 0.0 <= low <= high <= 1.0
-
-  claim high * weight >= low * weight
-}

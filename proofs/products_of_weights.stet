@@ -37,3 +37,9 @@ proof fn same_product(a: F64, b: F64, weight: Score) {
 
   claim a * weight == b * weight
 }
+
+proof fn product_keeps_order(high: F64, low: F64, weight: Score) {
+  require 0.0 <= low <= high <= 1.0
+
+  claim high * weight >= low * weight
+}
