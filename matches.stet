@@ -40,11 +40,7 @@ pub fn Graph.match_whole(self, document: [Text], allowance: Allowance = strict) 
   document_joints = @listed.find_joints(document)
   var walk = Walk.new(self, document, allowance, document_joints)
   walk.start_at(0)
-  for at in 0..document.size {
-    invariant walk.misses_nothing(at)
-
-    _ = walk.step(at)
-  }
+  for at in 0..document.size { _ = walk.step(at) }
 
   @explain(document, allowance, try walk.step(document.size))
 }

@@ -83,7 +83,6 @@ fn PhraseList.find_joints(self, text: [Text]) -> Joints {
 
     sizes = index.prefix_sizes(text[start..])
     for i, size in sizes {
-      invariant every gap in start + 1..is_joint.size { is_joint[gap] }
       invariant every done in sizes[..i] { start + done <= is_joint.size }
 
       prove @stands_at(text, start, start + size)

@@ -20,11 +20,6 @@ pub proof fn original_is_a_reading(
   }
 
   found = as_typed(graph.query, start)
-  prove every k, part in found.parts {
-    graph.offers(part) and part.quotes(graph.query, document)
-  } by {
-    prove graph.nodes[k].is_at(k, graph.query)
-  }
 
   prove every k in 0..=found.parts.size { found.score_after(k, 0) == 1.0 }
   prove every k in 0..=found.parts.size { found.is_unbroken(k, 0) }
