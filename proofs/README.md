@@ -20,7 +20,7 @@ Come here when a proof fails, and find the code that you changed below.
 | `find_joints` and `Next` | [document_phrases_stay_whole.stet](document_phrases_stay_whole.stet) | Looking at joints is enough to keep a document's listed phrases whole. |
 | `replaceable_sizes` and `pass_over` | [query_phrases_stay_whole.stet](query_phrases_stay_whole.stet) | The same goes for the query's. |
 
-Three files serve the laws in proved.stet, and rest on the claims above and not on the code. They are
+Three files serve the laws in proved.stet, and don't depend on how the searches work. They are
 [query_matches_itself.stet](query_matches_itself.stet),
 [words_are_reported_once.stet](words_are_reported_once.stet) and
 [cap_gives_first_matches.stet](cap_gives_first_matches.stet).
